@@ -1,0 +1,26 @@
+import ./pitch { Name, Pitch }
+
+pub table Quality | label: Str   | suffix: Str | third: Int | fifth: Int | seventh: Int? {
+  major           | "Major"      | ""          | 4          | 7          | none
+  minor           | "Minor"      | "m"         | 3          | 7          | none
+  dominant        | "Seventh"    | "7"         | 4          | 7          | 10
+  minor_seventh   | "Minor 7th"  | "m7"        | 3          | 7          | 10
+  major_seventh   | "Major 7th"  | "maj7"      | 4          | 7          | 11
+  diminished      | "Diminished" | "dim"       | 3          | 6          | none
+}
+
+pub data Chord { root: Name, quality: Quality = :major }
+
+pub fn Chord.label(self) -> Text { "{@root.label()}{@quality.suffix}" }
+
+// Its notes, as semitones above the root.
+pub fn Chord.intervals(self) -> List<Int> {
+  var intervals: List<Int> = [0, @quality.third, @quality.fifth]
+  if @quality.seventh is some(seventh) { intervals.push(seventh) }
+  intervals
+}
+
+// This goes by sound, so a chord that has G♯ has A♭ too.
+pub fn Chord.has(self, pitch: Pitch) -> Bool {
+  @intervals().has((pitch.name.semitone() - @root.semitone()).floor_mod(12))
+}
