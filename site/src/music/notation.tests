@@ -1,0 +1,26 @@
+test "every part of a tune is read" {
+  tune = written("3/4 tempo=80 pickup=4 Bb4:4 | (C) F#5:4. D5:8! r:4 | (Bbm7) (C+8) B4:2.")
+  expect tune.bars.meter == :three_four and tune.bars.pickup == :quarter and tune.tempo == 80
+  pitches = tune.notes.map(note => note.pitch?.label() else "rest")
+  expect pitches == ["B♭4", "F♯5", "D5", "rest", "B4"]
+  expect tune.notes.map(note => note.length.ticks) == [4, 6, 2, 4, 12]
+  expect tune.notes.map(note => note.is_glued) == [false, false, true, false, false]
+  expect [4, 16, 24].map(tick => tune.chords.get(tick)?.label() else "-") == ["C", "B♭m7", "C"]
+}
+
+test "what's written reads back" (tune: Tune, changes: List<(u8, Chord)>) {
+  // The page only puts chords within a tune's bars, so their ticks are small and never negative.
+  original = Tune { ..tune, chords: Map.of(changes, ((tick, chord)) => (Int(tick), chord)) }
+  expected = if tune.notes.size <= max_notes { some(original) } else { none }
+  expect parse(write(original)) == expected
+}
+
+test "a mistake anywhere refuses the whole tune" {
+  mistake = each("H4:4", "C9:4", "C4:3", "C4", "(Cx)", "(C+-1)", "(C", "tempo=0", "pickup=", "é4:4")
+  expect parse("4/4 C4:4 {mistake}") is none
+}
+
+expect parse("") is none
+expect parse("5/4 C4:4") is none
+expect parse("4/4" + " C4:4".repeat(200)) is not none
+expect parse("4/4" + " C4:4".repeat(201)) is none
