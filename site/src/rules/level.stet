@@ -1,0 +1,113 @@
+// What's left of a tune at one depth of water.
+import ../music/chord { Chord }
+import ../music/rhythm { Bars }
+import ../music/tune { Note, Tune }
+
+// A note on the envelope. Its id is its position in the written tune. Its chord and its region are
+// those where it was written, and only its start and end change from level to level.
+pub data Stamp { key id: Size, note: Note, chord: Chord?, region: Int, start: Int, end: Int }
+
+pub fn Stamp.ticks(self) -> Int { @end - @start }
+
+// Whether this is the same note as `earlier`, and sounds for at least all the time that it did.
+pub spec fn Stamp.extends(self, earlier: Stamp) -> Bool {
+  @id == earlier.id and @note == earlier.note and @start <= earlier.start and earlier.end <= @end
+}
+
+pub type Level {
+  pub readonly stamps: List<Stamp>,
+  pub readonly ticks: Int,
+  pub readonly bars: Bars,
+}
+  claim fills(@stamps, @ticks)
+
+// Whether the stamps run from 0 to `ticks` in their written order, with no gap and no overlap.
+pub spec fn fills(stamps: [Stamp], ticks: Int) -> Bool {
+  if stamps.is_empty() { return ticks == 0 }
+  stamps[0].start == 0
+    and stamps[stamps.size - 1].end == ticks
+    and are_in_order(stamps)
+    and every i in 1..stamps.size { stamps[i - 1].end == stamps[i].start }
+}
+
+pub spec fn are_in_order(stamps: [Stamp]) -> Bool {
+  every j, later in stamps {
+    0 <= later.start < later.end
+      and every i in 0..j { stamps[i].id < later.id and stamps[i].end <= later.start }
+  }
+}
+
+// The tune as it was written.
+pub fn Level.dry(tune: Tune) -> Level {
+  claim result.ticks == tune.ticks() and result.stamps.size == tune.notes.size
+  claim every i, stamp in result.stamps {
+    stamp.id == i and stamp.note == tune.notes[i] and stamp.ticks() == tune.notes[i].length.ticks
+  }
+
+  var stamps = List<Stamp>(), start = 0
+  for id, note in tune.notes {
+    end = start + note.length.ticks
+    (chord, region) = (tune.chord_at(start), tune.region_at(start))
+    stamps.push(Stamp { id, note, chord, region, start, end })
+    start = end
+  }
+
+  Level { stamps, ticks: start, bars: tune.bars }
+}
+
+pub fn Level.has(self, id: Int) -> Bool { @stamps.any(stamp => stamp.id == id) }
+
+// Keeps the stamps whose positions are marked in `stays`, and lengthens them to cover the gaps.
+pub fn Level.keeping(self, stays: [Bool]) -> Level {
+  require stays.size == @stamps.size and stays.has(true)
+  claim result.ticks == @ticks
+  claim every i, stamp in @stamps { result.has(stamp.id) == stays[i] }
+  claim every stamp in result.stamps {
+    any earlier in @stamps { stamp.extends(earlier) }
+  }
+
+  Level { stamps: lengthen(pick(@stamps, stays), @ticks), ticks: @ticks, bars: @bars }
+}
+
+fn pick(stamps: [Stamp], stays: [Bool]) -> List<Stamp> {
+  proved require stays.size == stamps.size and are_in_order(stamps)
+  claim are_in_order(result)
+  claim every i, stamp in stamps {
+    if stays[i] { result.has(stamp) }
+  }
+
+  claim every kept in result {
+    any i, stamp in stamps { stays[i] and stamp == kept }
+  }
+
+  var picked = List<Stamp>()
+  for at, stamp in stamps {
+    invariant are_in_order(picked)
+    invariant every kept in picked {
+      any i in 0..at { stays[i] and stamps[i] == kept }
+    }
+
+    if stays[at] { picked.push(stamp) }
+  }
+
+  picked
+}
+
+fn lengthen(kept: [Stamp], ticks: Int) -> List<Stamp> {
+  proved require kept.size > 0 and are_in_order(kept) and kept[kept.size - 1].end <= ticks
+  claim result.size == kept.size and fills(result, ticks)
+  claim every i, stamp in result { stamp.extends(kept[i]) }
+
+  List.filled_by(kept.size, i => {
+    start = if i == 0 { 0 } else { handover(kept[i - 1], kept[i]) }
+    end = if i == kept.size - 1 { ticks } else { handover(kept[i], kept[i + 1]) }
+    Stamp { ..kept[i], start, end }
+  })
+}
+
+// A gap goes to the note before it, but only up to the start of the next note's region. So when an
+// ornament leaves a downbeat, the note that it delayed moves up to meet its chord.
+fn handover(before: Stamp, after: Stamp) -> Int {
+  if before.region == after.region { return after.start }
+  min(max(after.region, before.end), after.start)
+}

@@ -1,0 +1,30 @@
+import ../music/notation { written }
+
+// Shows each stamp's name and its length in ticks.
+pub fn sketch(level: Level) -> Text {
+  names = level.stamps.map(stamp => "{stamp.note.pitch?.name.label() else "r"}{stamp.ticks()}")
+  names.join(" ")
+}
+
+fn keep(text: Str, stays: [Bool]) -> Text { sketch(Level.dry(written(text)).keeping(stays)) }
+
+test "a note holds on through the gap after it" {
+  expect keep("4/4 C4:4 D4:4 E4:4 F4:4", [true, false, true, false]) == "C8 E8"
+}
+
+test "the first note left in a bar reaches back to the bar line" {
+  expect keep("2/4 C4:4 D4:4 F4:4 E4:4", [true, false, false, true]) == "C8 E8"
+  expect keep("2/4 C4:4 D4:4 F4:4 E4:4", [false, false, false, true]) == "E16"
+}
+
+test "the first note left under a chord reaches back to where the chord begins" {
+  expect keep("4/4 (C) C4:4 (G) E4:4 D4:2", [true, false, true]) == "C4 D12"
+}
+
+test "a note that's held over a bar line isn't cut short" {
+  expect keep("2/4 C4:2. D4:8 E4:8", [true, false, true]) == "C12 E4"
+}
+
+test "a bar that has emptied goes to the note before it" {
+  expect keep("2/4 C4:2 D4:2 E4:2", [true, false, true]) == "C16 E8"
+}
