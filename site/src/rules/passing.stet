@@ -1,0 +1,68 @@
+// Which notes merely pass, and what they connect. Notes are named by their positions in a level.
+import ../music/pitch { Direction }
+import ./level { Level }
+import ./strength { clashes, strength_of }
+
+// The step from this note to the next. It's none for a leap, a repeat, a rest or the tune's end.
+pub fn step_after(level: Level, at: Int) -> Direction? {
+  from = try level.stamps.get(at)?.note.pitch
+  from.step_to(try level.stamps.get(at + 1)?.note.pitch)
+}
+
+pub fn is_stepped_through(level: Level, at: Int) -> Bool {
+  step_after(level, at) is some(direction) and step_after(level, at - 1) == direction
+}
+
+// A note passes if the tune steps through it in one direction, and it either clashes with its chord
+// or is weaker than the notes on both sides.
+pub fn is_passing(level: Level, at: Size) -> Bool {
+  claim if result {
+    0 < at < level.stamps.size - 1 and is_stepped_through(level, at)
+  }
+
+  if not is_stepped_through(level, at) { return false }
+  if clashes(level.stamps[at]) { return true }
+  own = strength_of(level, at).total()
+  beside = min(strength_of(level, at - 1).total(), strength_of(level, at + 1).total())
+
+  // A tie counts in a run of even notes, but not in a slow scale that has a bar for each.
+  own < beside or (own == beside and has_company(level, at))
+}
+
+fn has_company(level: Level, at: Size) -> Bool {
+  region = level.stamps[at].region
+  level.stamps[at - 1].region == region or level.stamps[at + 1].region == region
+}
+
+// The two notes that a passing note connects. Several in a row connect the same two.
+pub fn connected_by(level: Level, at: Size) -> (Size, Size) {
+  require is_passing(level, at)
+  claim connects(level, result.0, at, result.1)
+
+  var from: Size = at - 1, to: Size = at + 1
+  while is_passing(level, from) { from -= 1 }
+  while is_passing(level, to) { to += 1 }
+  (from, to)
+}
+
+pub spec fn connects(level: Level, from: Size, at: Size, to: Size) -> Bool {
+  from < at < to < level.stamps.size
+    and not is_passing(level, from)
+    and not is_passing(level, to)
+    and every between in from + 1..to { is_passing(level, between) }
+}
+
+// However the points are tuned, these two textbook cases have to be recognized.
+pub proof fn textbook_cases_pass(level: Level, at: Size) {
+  require 0 < at < level.stamps.size - 1 and is_stepped_through(level, at)
+
+  spec stamps = level.stamps
+  spec own = strength_of(level, at).total()
+  claim if clashes(stamps[at]) and not clashes(stamps[at - 1]) and not clashes(stamps[at + 1]) {
+    connects(level, at - 1, at, at + 1)
+  }
+
+  claim if own < strength_of(level, at - 1).total() and own < strength_of(level, at + 1).total() {
+    is_passing(level, at)
+  }
+}

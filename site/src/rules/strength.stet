@@ -1,0 +1,47 @@
+// The points that a note earns for itself, before anyone asks whether it merely passes.
+import ../music/rhythm { Place }
+import ./level { Level, Stamp }
+
+// This is more than length and place can make up between them, so a note that's in its chord is
+// stronger than one that leans on it, however long and accented that is.
+pub const chord_points = 8
+
+// This lets a closing note on a weak beat outlast the downbeat of its bar.
+pub const ending_points = 4
+
+pub data Strength { length: Int, place: Int, chord: Int, ending: Int }
+
+pub fn Strength.total(self) -> Int { @length + @place + @chord + @ending }
+
+pub table length_points(ticks: Int) -> Int {
+  1     => 1
+  2..=3 => 2
+  4..=7 => 3
+  else  => 4
+}
+
+pub table place_points(place: Place) -> Int {
+  :downbeat => 5
+  :middle   => 4
+  :beat     => 3
+  :offbeat  => 2
+  :between  => 1
+}
+
+// Where no chord has been entered, there's nothing to clash with.
+pub fn clashes(stamp: Stamp) -> Bool {
+  stamp.chord is some(chord) and stamp.note.pitch is some(pitch) and not chord.has(pitch)
+}
+
+// A note is judged as it stands in this level, so one that has covered a gap has grown stronger.
+pub fn strength_of(level: Level, at: Size) -> Strength {
+  require at < level.stamps.size
+
+  stamp = level.stamps[at]
+  Strength {
+    length: length_points(stamp.ticks()),
+    place: place_points(level.bars.place_at(stamp.start)),
+    chord: if clashes(stamp) { 0 } else { chord_points },
+    ending: if at == level.stamps.size - 1 { ending_points } else { 0 },
+  }
+}
