@@ -1,10 +1,5 @@
 import ../music/notation { written }
-
-// Shows each stamp's name and its length in ticks.
-pub fn sketch(level: Level) -> Text {
-  names = level.stamps.map(stamp => "{stamp.note.pitch?.name.label() else "r"}{stamp.ticks()}")
-  names.join(" ")
-}
+import ./helpers { sketch }
 
 fn keep(text: Str, stays: [Bool]) -> Text { sketch(Level.dry(written(text)).keeping(stays)) }
 

@@ -1,0 +1,55 @@
+// How firmly each note is stuck, and which ones the next rise of the water takes.
+import ./level { Level }
+import ./passing { is_passing }
+import ./strength { strength_of }
+
+// Nothing else is as loose as a passing note, which is why it leaves before the notes it connects.
+pub fn grip_of(level: Level, at: Size) -> Int {
+  require at < level.stamps.size
+  claim result >= 0 and (result == 0) == is_passing(level, at)
+
+  if is_passing(level, at) { return 0 }
+  if level.stamps[at].note.pitch is none { return 1 }
+  strength_of(level, at).total()
+}
+
+// The note that stands for this one's region: a glued note if there is one, or else the firmest.
+// The earliest wins a tie. A glued rest gets no priority, or it would silence its whole bar.
+pub fn leader_of(level: Level, at: Size) -> Size {
+  require at < level.stamps.size
+
+  var leader = at, best = (false, -1)
+  for other, stamp in level.stamps {
+    if stamp.region != level.stamps[at].region { continue }
+    rank = (stamp.note.is_glued and stamp.note.pitch is not none, grip_of(level, other))
+    if rank > best { (leader, best) = (other, rank) }
+  }
+
+  leader
+}
+
+// Whether water could lift this note at all. When none can be lifted, what's left is the skeleton.
+pub fn can_lift(level: Level, at: Size) -> Bool {
+  require at < level.stamps.size
+
+  if level.stamps[at].note.is_glued { return false }
+  is_passing(level, at) or leader_of(level, at) != at
+}
+
+// The grip of the notes that will leave next, or none for a skeleton.
+pub fn loosest_grip(level: Level) -> Int? {
+  claim every at in 0..level.stamps.size {
+    if can_lift(level, at) {
+      result is some(loosest) and 0 <= loosest <= grip_of(level, at)
+    }
+  }
+
+  var loosest: Int? = none
+  for at in 0..level.stamps.size {
+    if not can_lift(level, at) { continue }
+    grip = grip_of(level, at)
+    loosest = min(loosest else grip, grip)
+  }
+
+  loosest
+}

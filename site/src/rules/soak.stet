@@ -1,0 +1,79 @@
+// Soaks a tune down to its skeleton. The rules that the page promises are claimed here.
+import ../music/tune { Tune }
+import ./grip { can_lift, grip_of, loosest_grip }
+import ./level { Level, fills }
+import ./passing { connected_by, is_passing }
+
+// Returns every level, from the tune as written to its skeleton.
+pub fn soak(tune: Tune) -> List<Level> {
+  claim result.size > 0 and result[0] == Level.dry(tune)
+  claim every level in result { fills(level.stamps, tune.ticks()) }
+  claim every depth in 1..result.size { follows(result[depth], result[depth - 1]) }
+  claim has_only_glued_passing_notes(result[result.size - 1])
+
+  var levels: List<Level> = [Level.dry(tune)]
+  loop {
+    deeper = wash(levels[levels.size - 1]) else return levels
+    levels.push(deeper)
+  }
+}
+
+// Raises the water once, which lifts the loosest notes. Returns none if nothing can be lifted.
+fn wash(level: Level) -> Level? {
+  claim if result is some(deeper) { deeper.ticks == level.ticks and follows(deeper, level) }
+  claim if result is none { has_only_glued_passing_notes(level) }
+
+  loosest = try loosest_grip(level)
+  stays = List.filled_by(level.stamps.size, at => {
+    grip_of(level, at) > loosest or not can_lift(level, at)
+  })
+
+  level.keeping(stays)
+}
+
+spec fn follows(deeper: Level, level: Level) -> Bool {
+  is_subset(deeper, level)
+    and passing_notes_leave_first(deeper, level)
+    and loosest_notes_leave_first(deeper, level)
+    and glue_holds(deeper, level)
+}
+
+spec fn is_subset(deeper: Level, level: Level) -> Bool {
+  every stamp in deeper.stamps {
+    any earlier in level.stamps { stamp.extends(earlier) }
+  }
+}
+
+// Each passing note that isn't glued has gone, and the two that it connects haven't.
+spec fn passing_notes_leave_first(deeper: Level, level: Level) -> Bool {
+  stamps = level.stamps
+  every at, stamp in stamps {
+    if is_passing(level, at) and not stamp.note.is_glued {
+      (from, to) = connected_by(level, at)
+      not deeper.has(stamp.id) and deeper.has(stamps[from].id) and deeper.has(stamps[to].id)
+    }
+  }
+}
+
+// Whatever stayed, and could have been lifted, had more grip than everything that left.
+spec fn loosest_notes_leave_first(deeper: Level, level: Level) -> Bool {
+  every i, left in level.stamps {
+    every j, stayed in level.stamps {
+      if not deeper.has(left.id) and deeper.has(stayed.id) and can_lift(level, j) {
+        grip_of(level, i) < grip_of(level, j)
+      }
+    }
+  }
+}
+
+spec fn glue_holds(deeper: Level, level: Level) -> Bool {
+  every stamp in level.stamps {
+    if stamp.note.is_glued { deeper.has(stamp.id) }
+  }
+}
+
+spec fn has_only_glued_passing_notes(level: Level) -> Bool {
+  every at, stamp in level.stamps {
+    if is_passing(level, at) { stamp.note.is_glued }
+  }
+}

@@ -1,0 +1,70 @@
+import ../music/chord { Chord }
+import ../music/notation { written }
+import ../music/pitch { Letter, Name, Pitch }
+import ../music/rhythm { Bars, Length }
+import ../music/samples
+import ../music/tune { Note }
+import ./helpers { sketch }
+
+fn sketches(text: Str) -> List<Text> { soak(written(text)).map(sketch) }
+
+test "passing notes go first, then other clashes, then weak notes of the chord" {
+  expect sketches("4/4 (C) C4:8 D4:8 E4:4 G4:8 A4:8 G4:4 | C5:1")
+    == ["C2 D2 E4 G2 A2 G4 C16", "C4 E4 G2 A2 G4 C16", "C4 E4 G4 G4 C16", "C8 G8 C16", "C16 C16"]
+}
+
+test "both variations soak down to Twinkle, Twinkle" {
+  tune = each(samples.disguise, samples.mozart)
+  expect soak(tune).map(sketch).last() == "C8 G8 A8 G8 F8 E8 D8 C8"
+}
+
+test "a note can turn out to be passing once its ornaments have gone" {
+  expect sketches("4/4 C4:4 D4:8 A4:8 E4:2")[1..3] == ["C4 D4 E8", "C8 E8"]
+}
+
+test "a glued passing note outlasts the notes that it connects" {
+  expect sketches("4/4 (C) C4:4 D4:4! E4:2").last() == "D16"
+}
+
+test "rests close up, unless they're glued or fill a bar" {
+  expect sketches("2/4 r:4 C4:4").last() == "C8"
+  expect sketches("2/4 C4:4 r:4!").last() == "C4 r4"
+  expect sketches("2/4 C4:2 r:4 r:4").last() == "C8 r8"
+}
+
+expect sketches("4/4") == [""]
+expect sketches("4/4 C4:16") == ["C1"]
+
+// Random pitches would rarely move by step, so a generated melody wanders by small moves.
+type Distance = Int where -2 <= it <= 3
+data Move { distance: Distance, length: Length, is_glued: Bool, chord: Chord? }
+
+fn wander(moves: [Move], bars: Bars) -> Tune {
+  var tune = Tune { bars }, degree = 14
+  for move in moves {
+    degree = (degree + move.distance).floor_mod(28)
+    pitch = Pitch { name: Name { letter: Letter.all[degree % 7] }, octave: 3 + degree / 7 }
+    if move.chord is some(chord) { tune.chords[tune.ticks()] = chord }
+    sound = if move.distance == 3 { none } else { some(pitch) }
+    tune.notes.push(Note { pitch: sound, length: move.length, is_glued: move.is_glued })
+  }
+
+  tune
+}
+
+test "every rise takes something and leaves something" (moves: List<Move>, bars: Bars) {
+  levels = soak(wander(moves, bars))
+  for depth in 1..levels.size {
+    expect 0 < levels[depth].stamps.size < levels[depth - 1].stamps.size
+    expect levels[depth].stamps.sum(stamp => stamp.ticks()) == moves.sum(move => move.length.ticks)
+  }
+}
+
+test "without glue, a skeleton has at most one note for each region" (
+  moves: List<Move>,
+  bars: Bars,
+) {
+  levels = soak(wander(moves.map(move => Move { ..move, is_glued: false }), bars))
+  regions = levels[levels.size - 1].stamps.map(stamp => stamp.region)
+  expect Set.of(regions).size == regions.size
+}
