@@ -1,0 +1,19 @@
+main {
+  display: grid;
+  grid-template-columns: minmax(0, 1fr);
+  gap: 1.4rem;
+  max-width: 84rem;
+  margin: 0 auto;
+  padding: 1rem clamp(1rem, 3vw, 2.5rem) 3rem;
+}
+
+header, .controls {
+  display: flex;
+  flex-wrap: wrap;
+  align-items: center;
+  justify-content: space-between;
+  gap: 0.8rem 2.5rem;
+}
+
+h1 { color: #23476f; font-size: clamp(1.5rem, 4vw, 2.1rem); font-style: italic; line-height: 1.1 }
+hgroup p { margin: 0.2rem 0 0 }

@@ -1,0 +1,54 @@
+.envelope {
+  --stamp-height: 56px;
+  --pitch-room: 112px;
+  position: relative;
+  top: var(--envelope-top);
+  flex: 1;
+  height: var(--envelope-height);
+  padding: 0 22px;
+  border: 8px solid transparent;
+  border-radius: 4px;
+  background:
+    linear-gradient(170deg, #f9efd6, #f0e1bd) padding-box,
+    repeating-linear-gradient(-45deg, #c4443a 0 16px, #fbf3df 0 28px, #2b5797 0 44px, #fbf3df 0 56px)
+      border-box;
+  box-shadow: 0 6px 16px #16343c40;
+  transition: top var(--drift);
+}
+
+.lane { position: relative; height: 100% }
+
+/* These are the lines for the address. */
+.lane::before {
+  content: "";
+  position: absolute;
+  inset: 38px 0 auto;
+  height: 129px;
+  background: repeating-linear-gradient(#8a6d3b33 0 1px, transparent 0 32px);
+}
+
+.bar-line {
+  position: absolute;
+  top: 4px;
+  height: 182px;
+  padding-left: 4px;
+  border-left: 1px solid #8a6d3b55;
+  color: #76603a;
+  font-size: 11px;
+  line-height: 1.1;
+}
+
+.postmark {
+  position: absolute;
+  bottom: 5px;
+  display: grid;
+  place-content: center;
+  min-width: 44px;
+  height: 44px;
+  padding: 0 5px;
+  border: 4px double;
+  border-radius: 22px;
+  color: #3a3550;
+  font: 700 15px var(--font-heading);
+  rotate: -9deg;
+}

@@ -1,0 +1,34 @@
+import ../state/desk
+import ./layout { Layout }
+import ./stamp { StampButton }
+
+pub view Envelope() {
+  live layout = Layout(desk.tune)
+
+  <div class="envelope" style.min-width="{@layout.least_width + 60}px">
+    <div class="lane">
+      <BarLines layout={@layout}/>
+      <Postmarks layout={@layout}/>
+      for written in desk.dry.stamps {
+        stuck = desk.level.stamps.first_where(stamp => stamp.id == written.id)
+        <StampButton written={written} stuck={stuck} layout={@layout}/>
+      }
+    </div>
+  </div>
+}
+
+view BarLines(layout: Layout) {
+  for tick in 0..layout.ticks {
+    if desk.tune.bars.place_at(tick) != :downbeat { continue }
+    <span class="bar-line" aria-hidden="true" style.left="{layout.across(tick)}%">
+      "{desk.tune.bars.number_at(tick)}"
+    </span>
+  }
+}
+
+view Postmarks(layout: Layout) {
+  for tick in 0..layout.ticks {
+    chord = desk.tune.chords.get(tick) else continue
+    <span class="postmark" style.left="{layout.across(tick)}%">{chord.label()}</span>
+  }
+}

@@ -1,0 +1,42 @@
+// Where things go on an envelope.
+import ../music/pitch { Pitch }
+import ../music/tune { Tune }
+
+// In pixels. An envelope that can't give each stamp this much scrolls sideways.
+const narrowest_stamp = 30
+
+// In lines and spaces. A tune with a smaller range is centered, so that steps don't look like
+// leaps.
+const least_range = 7
+
+pub data Layout { ticks: Int, least_width: Int, middle: F64, range: F64 }
+
+pub fn Layout.new(tune: Tune) -> Layout {
+  ticks = max(tune.ticks(), 1)
+  shortest = tune.notes.map(note => note.length.ticks).min() else 2
+  degrees = tune.notes.filter_map(note => note.pitch?.degree())
+  (lowest, highest) = (degrees.min() else 0, degrees.max() else 0)
+  Layout {
+    ticks,
+    least_width: ticks * narrowest_stamp / min(shortest, 2),
+    middle: F64(lowest + highest) / 2.0,
+    range: F64(max(highest - lowest, least_range)),
+  }
+}
+
+// A time, as a percentage of the envelope's width.
+pub fn Layout.across(self, ticks: Int) -> F64 { F64(ticks) * 100.0 / F64(@ticks) }
+
+// From 0 for the highest place to 1 for the lowest. A rest goes halfway.
+pub fn Layout.down(self, pitch: Pitch?) -> F64 {
+  degree = pitch?.degree() else return 0.5
+  0.5 + (@middle - F64(degree)) / @range
+}
+
+// A stamp's face value is its length in quarter notes.
+pub fn postage(ticks: Int) -> Text {
+  fraction = ["", "¼", "½", "¾"][ticks % 4]
+  if 0 < ticks < 4 { fraction } else { "{ticks / 4}{fraction}" }
+}
+
+expect [0, 1, 4, 6, 11].map(postage) == ["0", "¼", "1", "1½", "2¾"]

@@ -1,0 +1,61 @@
+.stamp {
+  position: absolute;
+  top: calc(18px + var(--down) * var(--pitch-room));
+  height: var(--stamp-height);
+  min-width: 0;
+  padding: 0 1px;
+  background: none;
+  cursor: pointer;
+  filter: drop-shadow(0 1px 1px #3d2a1266);
+  transition: top var(--drift), left var(--drift), width var(--drift), translate 0.12s;
+}
+
+.stamp:hover { translate: 0 -2px }
+
+.stamp.floating {
+  top: calc(var(--surface) - var(--envelope-top) - 42px + var(--down) * 18px);
+}
+
+/* The mask punches holes all over, and then fills in all but those along the edges. */
+.paper {
+  display: block;
+  width: 100%;
+  height: 100%;
+  padding: 4px;
+  background: #fffefa;
+  mask:
+    radial-gradient(circle, transparent 1.7px, black 2.2px) -3.5px -3.5px / 7px 7px round,
+    linear-gradient(black 0 0) content-box;
+  transition: rotate var(--drift);
+}
+
+.floating .paper {
+  rotate: calc(var(--sway) * 13deg);
+  animation: bob calc(2.2s + var(--sway) * 0.5s) ease-in-out infinite alternate;
+}
+
+.face {
+  display: grid;
+  place-content: center;
+  gap: 2px;
+  height: 100%;
+  color: #fffaf0;
+  font-family: var(--font-heading);
+  line-height: 1;
+  text-align: center;
+  white-space: nowrap;
+  background:
+    repeating-radial-gradient(circle at 0 50%, #ffffff1c 0 1px, transparent 1px 4px),
+    repeating-radial-gradient(circle at 100% 50%, #ffffff1c 0 1px, transparent 1px 4px),
+    var(--ink);
+  outline: 1px solid #ffffff66;
+  outline-offset: -3px;
+  container-type: inline-size;
+}
+
+.face b { font-size: clamp(14px, 58cqw, 23px); font-weight: 700 }
+.face small { color: inherit; font-size: 13px }
+
+@keyframes bob {
+  to { transform: translateY(6px) rotate(-5deg) }
+}
