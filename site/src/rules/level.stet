@@ -57,6 +57,10 @@ pub fn Level.dry(tune: Tune) -> Level {
 
 pub fn Level.has(self, id: Int) -> Bool { @stamps.any(stamp => stamp.id == id) }
 
+pub fn Level.stamp_at(self, tick: Int) -> Stamp? {
+  @stamps.first_where(stamp => stamp.start <= tick < stamp.end)
+}
+
 // Keeps the stamps whose positions are marked in `stays`, and lengthens them to cover the gaps.
 pub fn Level.keeping(self, stays: [Bool]) -> Level {
   require stays.size == @stamps.size and stays.has(true)
