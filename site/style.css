@@ -17,3 +17,13 @@
 @media (prefers-reduced-motion: reduce) {
   * { animation: none !important; transition: none !important }
 }
+
+.sheet {
+  padding: 1rem 1.3rem 1.2rem;
+  border: 1px solid #e4d7b8;
+  border-radius: 10px;
+  background: #fdf8ea;
+  scroll-margin: 1rem;
+}
+
+.sheet h2 { color: #23476f; font-size: 1.3rem }

@@ -1,4 +1,5 @@
 import ./views/basin { Basin }
+import ./views/verdict { VerdictCard }
 import ./views/water { WaterControls }
 
 view Page() {
@@ -11,5 +12,6 @@ view Page() {
     </header>
     <Basin/>
     <div class="controls"><WaterControls/></div>
+    <VerdictCard/>
   </main>
 }

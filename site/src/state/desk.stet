@@ -1,13 +1,30 @@
 // The tune that's in the basin, and how deep the water is.
 import ../music/samples
+import ../rules/depth { matching_depth }
 import ../rules/soak { soak }
+import ../rules/verdict { verdict_on }
 
 pub var tune = samples.disguise
 pub var depth = 0
+
+// The id of the stamp that was tapped.
+pub var selected: Size? = none
 
 pub live levels = soak(@tune)
 pub live deepest = @levels.size - 1
 pub live dry = @levels[0]
 pub live level = @levels[@depth]
+pub live verdict = if @selected is some(id) { verdict_on(@levels, @depth, id) } else { none }
 
 pub fn fill_to(wanted: Int) { @depth = wanted.clamp(0, @deepest) }
+
+pub fn tap(id: Size) {
+  @selected = if @selected == id { none } else { id }
+}
+
+pub fn toggle_glue() {
+  id = @selected else return
+  before = copy @level
+  @tune.notes[id].is_glued = not @tune.notes[id].is_glued
+  @depth = matching_depth(@levels, before, @depth, id)
+}

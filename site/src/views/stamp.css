@@ -59,3 +59,27 @@
 @keyframes bob {
   to { transform: translateY(6px) rotate(-5deg) }
 }
+
+.stamp[aria-pressed="true"], .stamp.served { z-index: 1 }
+
+.stamp[aria-pressed="true"]::before, .stamp.served::before {
+  content: "";
+  position: absolute;
+  inset: -4px -3px;
+  border: 2.5px solid #1d2b3f;
+  border-radius: 6px;
+}
+
+.stamp.served::before { border: 2px dashed #1d2b3f }
+.stamp.floating::before { inset: -4px -4px -10px; rotate: calc(var(--sway) * 13deg - 2deg) }
+
+.stamp.glued::after {
+  content: "";
+  position: absolute;
+  top: -7px;
+  right: -3px;
+  width: 19px;
+  height: 18px;
+  border-radius: 55% 45% 60% 40%;
+  background: radial-gradient(circle at 35% 30%, #fff8dc 0 10%, #f6c445 35%, #c88a0a);
+}

@@ -1,4 +1,5 @@
 import ../rules/level { Stamp }
+import ../state/desk
 import ./layout { Layout, postage }
 
 // A stamp that's stuck covers its time in the present level, and one that floats has its written
@@ -6,11 +7,14 @@ import ./layout { Layout, postage }
 pub view StampButton(written: Stamp, stuck: Stamp?, layout: Layout) {
   shown = stuck else written
   pitch = written.note.pitch
-  state = if stuck is none { ", floating" } else { "" }
+  state = if stuck is none { ", floating" } else if written.note.is_glued { ", glued" } else { "" }
 
   <button
     class="plain stamp"
     class.floating={stuck is none}
+    class.glued={written.note.is_glued}
+    class.served={desk.verdict?.served.has(written.id) else false}
+    aria-pressed={desk.selected == written.id}
     id="stamp-{written.id}"
     aria-label="Stamp {written.id + 1}, {pitch?.label() else "rest"}{state}"
     data-letter={pitch?.name.letter.name else "rest"}
@@ -18,6 +22,7 @@ pub view StampButton(written: Stamp, stuck: Stamp?, layout: Layout) {
     style.width="{layout.across(shown.ticks())}%"
     style.--down={layout.down(pitch)}
     style.--sway={sway(written.id)}
+    on.click={tap(written)}
   >
     <span class="paper">
       <span class="face">
@@ -26,6 +31,11 @@ pub view StampButton(written: Stamp, stuck: Stamp?, layout: Layout) {
       </span>
     </span>
   </button>
+}
+
+fn tap(stamp: Stamp) {
+  desk.tap(stamp.id)
+  if desk.selected is not none { Window.scroll_into_view("verdict") }
 }
 
 // A number from -1 to 1 that differs between neighbors, so that they don't bob in step.

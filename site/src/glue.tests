@@ -1,0 +1,45 @@
+import test_tabs { css, open_tab }
+
+with test_tabs
+
+test "tapping a floating stamp explains why it left, and marks the notes that it connected" {
+  tab = open_tab("/")
+  tab.click("Raise the water")
+  tab.click("Stamp 8, B4, floating")
+  expect tab.texts(css("#verdict h2")) == ["Passing note B4 in bar 3"]
+  expect tab.texts(css("#verdict p")) == [
+    "It merely fills in the steps from A4 to C5. It floated off at level 1, and A4 has taken its place.",
+  ]
+  expect tab.texts(css("#verdict dt"))[2..] == ["Outside the F chord", "Merely passes", "Grip"]
+  expect tab.texts(css("#verdict dd")) == ["+2", "+2", "+0", "−4", "0"]
+  expect tab.texts(css(".served b")) == ["A", "C"]
+  tab.click("Stamp 8, B4, floating")
+  expect tab.is_visible("Why did they leave?") and tab.count(css(".served")) == 0
+}
+
+test "glue brings a stamp back, and peeling it off lets it go" {
+  tab = open_tab("/")
+  tab.click("Raise the water")
+  tab.click("Stamp 2, D4, floating")
+  tab.click("Glue it down")
+  expect tab.is_visible("Stamp 2, D4, glued")
+  expect tab.texts(css(".floating b")) == ["F", "G♯", "B", "C"]
+  tab.click("Peel the glue off")
+  expect tab.texts(css(".floating b")) == ["D", "F", "G♯", "B", "C"]
+}
+
+test "a glued note stands for its bar in the skeleton" {
+  tab = open_tab("/")
+  tab.click("Stamp 3, E4")
+  tab.click("Glue it down")
+  while not tab.is_disabled("Raise the water") { tab.click("Raise the water") }
+  expect tab.texts(css(".stamp:not(.floating) b")) == ["E", "G", "A", "G", "F", "E", "D", "C"]
+}
+
+test "gluing the only stamp that a level lifted doesn't float the next level's" {
+  tab = open_tab("/")
+  tab.type("Water level", "2")
+  tab.click("Stamp 12, F♯4, floating")
+  tab.click("Glue it down")
+  expect tab.texts(css(".floating b")) == ["D", "F", "G♯", "B", "C"]
+}
