@@ -21,7 +21,8 @@ pub data Tune {
 
 pub fn Tune.ticks(self) -> Int { @notes.sum(note => note.length.ticks) }
 
-fn Tune.latest_change(self, tick: Int) -> Int? {
+// Where the chord that sounds at `tick` began.
+pub fn Tune.latest_change(self, tick: Int) -> Int? {
   @chords.keys().filter(start => start <= tick).max()
 }
 
