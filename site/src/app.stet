@@ -1,6 +1,11 @@
+import ./sound/speaker { Speaker }
+import ./sound/synth { Synth }
+import ./views/transport { PlayButton, SoundControls }
 import ./views/basin { Basin }
 import ./views/verdict { VerdictCard }
 import ./views/water { WaterControls }
+
+with Speaker = Synth {}
 
 view Page() {
   <main class="light">
@@ -11,7 +16,7 @@ view Page() {
       </hgroup>
     </header>
     <Basin/>
-    <div class="controls"><WaterControls/></div>
+    <div class="controls"><PlayButton/><WaterControls/><SoundControls/></div>
     <VerdictCard/>
   </main>
 }

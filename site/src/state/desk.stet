@@ -1,6 +1,8 @@
 // The tune that's in the basin, and how deep the water is.
 import ../music/samples
 import ../rules/depth { matching_depth }
+import ../music/tune { Tempo }
+import ../rules/harmony { without_washed_chords }
 import ../rules/soak { soak }
 import ../rules/verdict { verdict_on }
 
@@ -14,9 +16,12 @@ pub live levels = soak(@tune)
 pub live deepest = @levels.size - 1
 pub live dry = @levels[0]
 pub live level = @levels[@depth]
+pub live washed_tune = without_washed_chords(@tune, @level)
 pub live verdict = if @selected is some(id) { verdict_on(@levels, @depth, id) } else { none }
 
 pub fn fill_to(wanted: Int) { @depth = wanted.clamp(0, @deepest) }
+
+pub fn set_tempo(tempo: Tempo) { @tune.tempo = tempo }
 
 pub fn tap(id: Size) {
   @selected = if @selected == id { none } else { id }

@@ -52,3 +52,18 @@
   font: 700 15px var(--font-heading);
   rotate: -9deg;
 }
+
+.postmark.washed { opacity: 0.3; filter: blur(1px) }
+
+/* It's drawn afresh at each tick, and sweeps across that tick's width. */
+.playhead {
+  position: absolute;
+  inset-block: 0;
+  border-left: 2px solid #b3303a;
+  pointer-events: none;
+  animation: sweep linear forwards;
+}
+
+@keyframes sweep {
+  to { translate: 100% }
+}

@@ -1,4 +1,5 @@
 import ../state/desk
+import ../state/player
 import ./layout { Layout }
 import ./stamp { StampButton }
 
@@ -9,6 +10,7 @@ pub view Envelope() {
     <div class="lane">
       <BarLines layout={@layout}/>
       <Postmarks layout={@layout}/>
+      <Playhead layout={@layout}/>
       for written in desk.dry.stamps {
         stuck = desk.level.stamps.first_where(stamp => stamp.id == written.id)
         <StampButton written={written} stuck={stuck} layout={@layout}/>
@@ -26,9 +28,27 @@ view BarLines(layout: Layout) {
   }
 }
 
+view Playhead(layout: Layout) {
+  tick = player.playhead else return
+
+  <i
+    class="playhead"
+    key={tick}
+    style.left="{layout.across(tick)}%"
+    style.width="{layout.across(1)}%"
+    style.animation-duration="{player.tick_seconds}s"
+  ></i>
+}
+
 view Postmarks(layout: Layout) {
   for tick in 0..layout.ticks {
     chord = desk.tune.chords.get(tick) else continue
-    <span class="postmark" style.left="{layout.across(tick)}%">{chord.label()}</span>
+    <span
+      class="postmark"
+      class.washed={not desk.washed_tune.chords.has(tick)}
+      style.left="{layout.across(tick)}%"
+    >
+      {chord.label()}
+    </span>
   }
 }

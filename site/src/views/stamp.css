@@ -83,3 +83,8 @@
   border-radius: 55% 45% 60% 40%;
   background: radial-gradient(circle at 35% 30%, #fff8dc 0 10%, #f6c445 35%, #c88a0a);
 }
+
+.stamp.sounding {
+  translate: 0 -4px;
+  filter: brightness(1.2) drop-shadow(0 0 7px #fff3a8) drop-shadow(0 2px 2px #3d2a1288);
+}

@@ -1,5 +1,6 @@
 import ../rules/level { Stamp }
 import ../state/desk
+import ../state/player
 import ./layout { Layout, postage }
 
 // A stamp that's stuck covers its time in the present level, and one that floats has its written
@@ -12,6 +13,9 @@ pub view StampButton(written: Stamp, stuck: Stamp?, layout: Layout) {
   <button
     class="plain stamp"
     class.floating={stuck is none}
+    class.sounding={
+      stuck is some(it) and player.playhead is some(tick) and it.start <= tick < it.end
+    }
     class.glued={written.note.is_glued}
     class.served={desk.verdict?.served.has(written.id) else false}
     aria-pressed={desk.selected == written.id}
@@ -35,6 +39,7 @@ pub view StampButton(written: Stamp, stuck: Stamp?, layout: Layout) {
 
 fn tap(stamp: Stamp) {
   desk.tap(stamp.id)
+  player.audition(stamp.note.pitch)
   if desk.selected is not none { Window.scroll_into_view("verdict") }
 }
 

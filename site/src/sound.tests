@@ -1,0 +1,88 @@
+import test_tabs { css, open_tab, wait }
+import ./sound/score { Tone, Voice }
+import ./sound/speaker { Speaker }
+
+with test_tabs, Speaker = Listener {}
+
+type Listener {}
+
+Listener is Speaker {
+  fn now(self) -> F64 { F64(Clock.now().ms()) / 1000.0 }
+  fn play(self, _tone: Tone, _start: F64, _seconds: F64) {}
+  fn damp(self, _at: F64) {}
+  fn hush(self) {}
+}
+
+// During one long wait, the clock that a fake reads lags behind the page's timers.
+fn listen(time: Duration) {
+  for _ in 0..time.ms() / 20 { wait(20ms) }
+}
+
+// Each tone's MIDI number, its start after the first tone of all, and its length, in seconds.
+fn heard(voice: Voice) -> List<Text> {
+  tones = Speaker.play.calls.map(call => call.args)
+  tones.filter(it => it.tone.voice == voice).map(it => {
+    "{it.tone.midi} at {(it.start - tones[0].start).to_fixed(2)} for {it.seconds.to_fixed(2)}"
+  })
+}
+
+test "the tune plays in time, and loops" {
+  tab = open_tab("/")
+  tab.type("Tempo", "120")
+  tab.click("Play")
+  listen(8100ms)
+  melody = heard(:melody)
+  expect melody[3..6] == ["65 at 0.75 for 0.25", "67 at 1.00 for 0.75", "68 at 1.75 for 0.25"]
+  expect melody[25..] == ["60 at 7.00 for 1.00", "60 at 8.00 for 0.25"]
+  expect heard(:bass)[1..3] == ["48 at 1.00 for 1.00", "41 at 2.00 for 1.00"]
+}
+
+test "the skeleton takes just as long to come round" {
+  tab = open_tab("/")
+  tab.type("Tempo", "120")
+  tab.type("Water level", "5")
+  tab.click("Play")
+  listen(8100ms)
+  expect heard(:melody)[7..] == ["60 at 7.00 for 1.00", "60 at 8.00 for 1.00"]
+  expect heard(:echo) == []
+}
+
+test "raising the water in the middle of a note leaves no hole, and keeps the beat" {
+  tab = open_tab("/")
+  tab.type("Tempo", "60")
+  tab.click("Play")
+  listen(600ms)
+  tab.type("Water level", "5")
+  listen(1500ms)
+  expect heard(:melody)[2..] == ["60 at 0.75 for 1.25", "67 at 2.00 for 2.00"]
+}
+
+test "the switches mute the chords and echo the floating notes" {
+  tab = open_tab("/")
+  tab.type("Tempo", "120")
+  for control in ["Raise the water", "Play the chords", "Echo floating notes", "Play"] {
+    tab.click(control)
+  }
+
+  listen(1s)
+  expect heard(:echo) == ["62 at 0.25 for 0.25", "65 at 0.75 for 0.25"]
+  expect heard(:chord) == [] and heard(:bass) == []
+}
+
+test "the sounding stamp lights up, and Stop silences it" {
+  tab = open_tab("/")
+  tab.type("Tempo", "120")
+  tab.click("Play")
+  listen(1400ms)
+  expect tab.texts(css(".sounding b")) == ["G"]
+  tab.click("Stop")
+  listen(2s)
+  expect heard(:melody).size == 5 and Speaker.hush.calls.size == 1
+  expect tab.count(css(".sounding, .playhead")) == 0
+}
+
+test "a tapped stamp sounds its note" {
+  tab = open_tab("/")
+  tab.click("Stamp 6, G♯4")
+  expect heard(:melody) == ["68 at 0.00 for 0.58"]
+}

@@ -1,0 +1,96 @@
+// Loops whichever level is in the basin.
+import ../music/pitch { Pitch }
+import ../music/rhythm { ticks_per_quarter }
+import ../rules/level { Stamp }
+import ../sound/score { Tone, accompaniment_at, echo_at, melody_from }
+import ../sound/speaker { Speaker }
+import ./desk
+
+// Each tick goes to the speaker this many seconds early, so that a late timer can't be heard.
+const lead = 0.1
+
+pub var is_playing = false
+pub var has_chords = true
+pub var has_echoes = false
+
+// The tick that can be heard now.
+pub var playhead: Int? = none
+
+// The stamp that the melody last played. If the water changes it partway, it's struck again.
+var sounding: Stamp? = none
+
+pub live tick_seconds = 60.0 / F64(desk.tune.tempo * ticks_per_quarter)
+
+pub fn set_chords(is_on: Bool) { @has_chords = is_on }
+pub fn set_echoes(is_on: Bool) { @has_echoes = is_on }
+
+pub fn toggle() {
+  if @is_playing { return stop() }
+
+  // Some browsers only start the speaker's clock during the press itself.
+  _ = Speaker.now()
+  @is_playing = true
+}
+
+pub fn stop() {
+  @is_playing = false
+  @playhead = none
+  @sounding = none
+  move_playhead.stop()
+  Speaker.hush()
+}
+
+task keep_time {
+  run while @is_playing
+
+  var tick = 0, due = Speaker.now() + lead
+  while desk.level.ticks > 0 {
+    if tick >= desk.level.ticks { tick = 0 }
+    play_tick(tick, due)
+    move_playhead(tick)
+    tick += 1
+    due += @tick_seconds
+    await sleep(duration(due - lead - Speaker.now()))
+
+    // After a stall, carry on from here and don't rush to catch up.
+    due = max(due, Speaker.now())
+  }
+
+  stop()
+}
+
+fn play_tick(tick: Int, due: F64) {
+  var tones = if @has_chords { accompaniment_at(desk.washed_tune, tick) } else { [] }
+  if @has_echoes and echo_at(desk.dry, desk.level, tick) is some(echo) { tones.push(echo) }
+  if desk.level.stamp_at(tick) is some(stamp) and (stamp.start == tick or @sounding != stamp) {
+    Speaker.damp(due)
+    if melody_from(stamp, tick) is some(note) { tones.push(note) }
+    @sounding = stamp
+  }
+
+  play(tones, due)
+}
+
+fn play(tones: [Tone], start: F64) {
+  for tone in tones { Speaker.play(tone, start, F64(tone.ticks) * @tick_seconds) }
+}
+
+action move_playhead(tick: Int) {
+  overlap if running
+
+  await sleep(duration(lead))
+  @playhead = tick
+}
+
+fn duration(seconds: F64) -> Duration {
+  Duration.from_ms((seconds * 1000.0).to_int_clamped(0, 60_000))
+}
+
+// Sounds one note by itself, unless that would trample on the tune.
+pub fn audition(pitch: Pitch?) {
+  if @is_playing { return }
+  midi = pitch?.midi() else return
+  now = Speaker.now()
+  Speaker.damp(now)
+  play([Tone { voice: :melody, midi, ticks: ticks_per_quarter }], now)
+}
