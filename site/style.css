@@ -26,4 +26,4 @@
   scroll-margin: 1rem;
 }
 
-.sheet h2 { color: #23476f; font-size: 1.3rem }
+.sheet h2 { color: #23476f; font: 700 1.4rem var(--font-heading) }

@@ -17,3 +17,10 @@ header, .controls {
 
 h1 { color: #23476f; font-size: clamp(1.5rem, 4vw, 2.1rem); font-style: italic; line-height: 1.1 }
 hgroup p { margin: 0.2rem 0 0 }
+
+.sheets {
+  display: grid;
+  grid-template-columns: repeat(auto-fit, minmax(min(28rem, 100%), 1fr));
+  align-items: start;
+  gap: 1.2rem;
+}

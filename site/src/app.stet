@@ -1,5 +1,6 @@
 import ./sound/speaker { Speaker }
 import ./sound/synth { Synth }
+import ./views/rack { Rack }
 import ./views/transport { PlayButton, SoundControls }
 import ./views/basin { Basin }
 import ./views/verdict { VerdictCard }
@@ -17,6 +18,6 @@ view Page() {
     </header>
     <Basin/>
     <div class="controls"><PlayButton/><WaterControls/><SoundControls/></div>
-    <VerdictCard/>
+    <div class="sheets"><VerdictCard/><Rack/></div>
   </main>
 }

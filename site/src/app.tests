@@ -31,3 +31,17 @@ test "stamps, bar lines and postmarks are placed by time and pitch" {
   style = tab.attribute("Stamp 5, G4", "style") else ""
   expect style.starts_with("left: 12.5%; width: 9.375%; --down: 0.375;")
 }
+
+test "the rack draws every level, and a row sets the water" {
+  tab = open_tab("/")
+  expect tab.texts(css(".rack small")) == ["26", "21", "20", "18", "14", "8"]
+  tab.click("Level 3, 18 stamps")
+  expect tab.count(css(".floating")) == 8
+  expect tab.has_text(css("#verdict"), "This rise lifted 2 appoggiaturas.")
+
+  // The second note left is the E, which now fills the second half of bar 1.
+  second = css(".rack [aria-pressed=true] rect:nth-of-type(2)")
+  expect ["x", "width", "y"].map(name => tab.attribute(second, name) else "")
+    == ["6.25", "6.25", "11.25"]
+  expect tab.count(css(".rack [aria-pressed=true] rect")) == 18
+}

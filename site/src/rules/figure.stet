@@ -14,7 +14,7 @@ pub table Figure      | title: Str {
   appoggiatura        | "Appoggiatura"
   incomplete_neighbor | "Incomplete neighbor"
   escape              | "Escape note"
-  outsider            | "Note outside the chord"
+  outsider            | "Non-chord note"
   repeat              | "Repeated note"
   chord_note          | "Lesser chord note"
   lesser              | "Lesser note"

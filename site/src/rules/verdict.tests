@@ -33,3 +33,8 @@ test "a stuck note is explained as it is now" {
 expect told(3, 5)[1] == "It floated off at level 3, and E4 has taken its place."
 expect told(1, 4)[1..] == ["It will float off at level 2.", "Is silent 1 = 1"]
 expect told(0, 7) == []
+
+test "a rise is summed up by the figures that it lifted" {
+  levels = soak(tune)
+  expect lifted_between(levels[0], levels[3]) == "1 passing note, 1 rest and 1 appoggiatura"
+}

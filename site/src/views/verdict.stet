@@ -1,5 +1,5 @@
 import icons { Icon }
-import ../rules/verdict { Verdict }
+import ../rules/verdict { Verdict, lifted_between }
 import ../state/desk
 
 pub view VerdictCard() {
@@ -13,6 +13,9 @@ view Invitation() {
     <h2>
       if desk.depth == 0 { "What holds a note down?" } else { "Why did they leave?" }
     </h2>
+    if desk.depth > 0 {
+      <p>"This rise lifted {lifted_between(desk.levels[desk.depth - 1], desk.level)}."</p>
+    }
     <p>
       "A note is stuck more firmly if it's long, if it's on a strong beat, and if it belongs to "
       "the chord postmarked below it. One that merely passes between two others has no grip at all."

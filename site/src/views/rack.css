@@ -1,0 +1,17 @@
+h2 { margin-bottom: 0.4rem }
+
+button {
+  display: grid;
+  grid-template-columns: 4.2rem minmax(0, 1fr) 1.6rem;
+  align-items: center;
+  gap: 0.4rem;
+  width: 100%;
+  padding: 3px 0.5rem;
+  border-radius: 6px;
+}
+
+button:hover { background: #f3e9cf }
+button[aria-pressed="true"] { background: #cfe9ea; font-weight: 700 }
+small { text-align: right }
+svg { width: 100%; height: 26px }
+rect { fill: var(--ink); stroke: #fdf8ea; vector-effect: non-scaling-stroke }
