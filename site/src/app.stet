@@ -1,12 +1,17 @@
 import ./sound/speaker { Speaker }
 import ./sound/synth { Synth }
 import ./views/rack { Rack }
+import ./state/desk
+import ./state/drawer
+import ./views/toolbar { Toolbar }
 import ./views/transport { PlayButton, SoundControls }
 import ./views/basin { Basin }
 import ./views/verdict { VerdictCard }
 import ./views/water { WaterControls }
 
 with Speaker = Synth {}
+
+task reopen { desk.open(drawer.last_choice()) }
 
 view Page() {
   <main class="light">
@@ -15,6 +20,7 @@ view Page() {
         <h1>"Soaking a Melody Apart"</h1>
         <p>"Raise the water, and the decorations float off until only the skeleton is left."</p>
       </hgroup>
+      <Toolbar/>
     </header>
     <Basin/>
     <div class="controls"><PlayButton/><WaterControls/><SoundControls/></div>

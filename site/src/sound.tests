@@ -1,17 +1,9 @@
 import test_tabs { css, open_tab, wait }
-import ./sound/score { Tone, Voice }
+import ./helpers { SilentSpeaker }
+import ./sound/score { Voice }
 import ./sound/speaker { Speaker }
 
-with test_tabs, Speaker = Listener {}
-
-type Listener {}
-
-Listener is Speaker {
-  fn now(self) -> F64 { F64(Clock.now().ms()) / 1000.0 }
-  fn play(self, _tone: Tone, _start: F64, _seconds: F64) {}
-  fn damp(self, _at: F64) {}
-  fn hush(self) {}
-}
+with test_tabs, Speaker = SilentSpeaker {}
 
 // During one long wait, the clock that a fake reads lags behind the page's timers.
 fn listen(time: Duration) {

@@ -1,6 +1,7 @@
 // The tunes that the page comes with. All but the first are in the public domain, and that's our
 // own.
 import ./notation { written }
+import ./tune { Tune }
 
 // Its skeleton is "Twinkle, Twinkle, Little Star".
 pub const disguise = written("""
@@ -35,3 +36,25 @@ pub const mozart = written("""
   | (Am) F5:16 E5:16 C6:16 B5:16 A5:16 G5:16 F5:16 E5:16
   | (G7) D5:8 A5:8 G5:8 B4:8 | (C) C5:4 r:4
   """)
+
+// The envelopes that there are to choose from. `finding` says what to listen for in the skeleton.
+pub table Choice | title: Str            | teaser: Str                    | finding: Str {
+  disguise       | "A tune in disguise"  | "You know the one underneath." | "It was “Twinkle, Twinkle” all along."
+  minuet         | "Minuet in G"         | "Petzold, about 1725."         | "It ends on a scale: C, B, A, G."
+  ode_to_joy     | "Ode to Joy"          | "Beethoven, 1824."             | "Only the second half gets home to D."
+  greensleeves   | "Greensleeves"        | "English, about 1580."         | "It closes in on A from both sides."
+  mozart         | "Variation I, K. 265" | "Mozart, about 1781."          | "That's Mozart's theme, recovered."
+  own            | "Your own tune"       | ""                             | ""
+}
+
+// What an envelope holds until someone changes it.
+pub fn Choice.original(self) -> Tune {
+  match self {
+    :disguise => disguise
+    :minuet => minuet
+    :ode_to_joy => ode_to_joy
+    :greensleeves => greensleeves
+    :mozart => mozart
+    :own => Tune {}
+  }
+}

@@ -68,3 +68,18 @@
 @keyframes rise {
   to { translate: 30px -420px }
 }
+
+.title {
+  position: absolute;
+  inset: 0 1.5rem auto;
+  align-content: center;
+  height: 62px;
+  max-width: none;
+  margin: 0;
+  color: #23476f;
+  font: italic clamp(1rem, 3vw, 1.25rem) / 1.2 var(--font-heading);
+  text-align: center;
+  transition: opacity 0.5s;
+}
+
+.wet .title { opacity: 0 }

@@ -7,6 +7,7 @@ pub view Basin() {
   live fullness = F64(desk.depth) / F64(max(desk.deepest, 1))
 
   <section class="basin" class.wet={desk.depth > 0} aria-label="Basin" style.--fullness={@fullness}>
+    <p class="title"><b>"{desk.choice.title}."</b>" {desk.choice.teaser}"</p>
     <div class="water behind"></div>
     <div class="scroller"><Envelope/></div>
     <div class="water in-front">

@@ -10,22 +10,22 @@ pub view VerdictCard() {
 
 view Invitation() {
   <div class="words">
-    <h2>
-      if desk.depth == 0 { "What holds a note down?" } else { "Why did they leave?" }
-    </h2>
-    if desk.depth > 0 {
+    if desk.depth == 0 {
+      <h2>"What holds a note down?"</h2>
+      <p>
+        "A note is stuck more firmly if it's long, if it's on a strong beat, and if it belongs to "
+        "the chord postmarked below it. One that merely passes between two others has no grip at "
+        "all. A stamp's value is its length in quarter notes."
+      </p>
+    } else {
+      is_skeleton = desk.depth == desk.deepest
+      <h2>
+        if is_skeleton { "Only the skeleton is left" } else { "Why did they leave?" }
+      </h2>
       <p>"This rise lifted {lifted_between(desk.levels[desk.depth - 1], desk.level)}."</p>
+      if is_skeleton and desk.is_original { <p>{desk.choice.finding}</p> }
     }
-    <p>
-      "A note is stuck more firmly if it's long, if it's on a strong beat, and if it belongs to "
-      "the chord postmarked below it. One that merely passes between two others has no grip at all."
-    </p>
-    <p>
-      <strong>
-        "Tap any stamp to hear it and read the verdict. If you disagree, glue it down."
-      </strong>
-    </p>
-    <p class="muted">"A stamp's value is its length in quarter notes."</p>
+    <p><strong>"Tap any stamp for the verdict on it. If you disagree, glue it down."</strong></p>
   </div>
 }
 

@@ -1,0 +1,54 @@
+import test_tabs { css, open_tab, wait }
+import ./helpers { SilentSpeaker }
+import ./sound/speaker { Speaker }
+
+with test_tabs, Speaker = SilentSpeaker {}
+
+test "each sample's skeleton is what the page says it is" {
+  (title, skeleton, finding) = each(
+    ("Minuet in G", "D D E G C B A G", "It ends on a scale: C, B, A, G."),
+    ("Ode to Joy", "F♯ A D F♯ E F♯ A D E D", "Only the second half gets home to D."),
+    ("Greensleeves", "A C D C G♯ A", "It closes in on A from both sides."),
+    ("Variation I, K. 265", "C G A G F E D C", "That's Mozart's theme, recovered."),
+  )
+  tab = open_tab("/")
+  tab.type("Water level", "5")
+  tab.type("Envelope", title)
+  expect tab.value("Water level") == "0" and not tab.is_visible(finding)
+  tab.click(css(".rack button:last-of-type"))
+  expect tab.texts(css(".stamp:not(.floating) b")).join(" ") == skeleton
+  expect tab.is_visible(finding)
+}
+
+test "glue and tempo stay with their envelope, through a reload" {
+  tab = open_tab("/")
+  tab.type("Tempo", "70")
+  tab.click("Stamp 26, C4")
+  tab.click("Glue it down")
+  tab.type("Envelope", "Greensleeves")
+  tab.reload()
+  expect tab.count(css(".stamp")) == 19 and tab.count(css(".glued")) == 0
+  tab.type("Envelope", "A tune in disguise")
+  expect tab.is_visible("Stamp 26, C4, glued") and tab.is_visible("♩ = 70")
+}
+
+test "two tabs keep each other's glue" {
+  (first, second) = (open_tab("/"), open_tab("/"))
+  first.click("Stamp 2, D4")
+  first.click("Glue it down")
+  wait(1s)
+  second.click("Stamp 4, F4")
+  second.click("Glue it down")
+  wait(1s)
+  expect first.texts(css(".glued b")) == ["D", "F"]
+}
+
+test "a saved tune that can't be read gives way to the original" {
+  tab = open_tab("/")
+  tab.store(:local, "tunes", `{"disguise":"4/4 C4:4"}`)
+  tab.reload()
+  expect tab.count(css(".stamp")) == 1
+  tab.store(:local, "tunes", each(`{"disguise":"nonsense"}`, "["))
+  tab.reload()
+  expect tab.count(css(".stamp")) == 26
+}
