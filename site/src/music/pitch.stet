@@ -44,8 +44,11 @@ pub fn Pitch.midi(self) -> Int { 12 * (@octave + 1) + @name.semitone() }
 // Counts the lines and spaces of a staff.
 pub fn Pitch.degree(self) -> Int { 7 * @octave + Int(@name.letter) }
 
-// Returns none for a leap or a repeat. A chromatic move, such as F to F♯, counts as a step.
+// Returns none for a leap or a repeat. A chromatic move, such as F to F♯, counts as a step, and
+// so does any whole tone, since someone who means B♭ to C may well enter A♯.
 pub fn Pitch.step_to(self, next: Pitch) -> Direction? {
-  if (next.degree() - @degree()).abs() > 1 or next.midi() == @midi() { return none }
-  if next.midi() > @midi() { :up } else { :down }
+  semitones = next.midi() - @midi()
+  is_leap = semitones.abs() > 2 and (next.degree() - @degree()).abs() > 1
+  if is_leap or semitones == 0 { return none }
+  if semitones > 0 { :up } else { :down }
 }

@@ -11,6 +11,7 @@ test "a step goes by spelling, and crosses octaves" {
   expect at(:f, 4).step_to(at(:f, 4, accidental: :sharp)) == :up
   expect at(:f, 4).step_to(at(:g, 4, accidental: :sharp)) == :up
   expect at(:f, 4).step_to(at(:a, 4, accidental: :flat)) is none
+  expect at(:a, 4, accidental: :sharp).step_to(at(:c, 5)) == :up
   expect at(:c, 4).step_to(at(:d, 5)) is none
   expect at(:g, 4, accidental: :sharp).step_to(at(:a, 4, accidental: :flat)) is none
 }
