@@ -1,5 +1,7 @@
+import widgets/toasts
 import ./sound/speaker { Speaker }
 import ./sound/synth { Synth }
+import ./views/editor { Editor }
 import ./views/rack { Rack }
 import ./state/desk
 import ./state/drawer
@@ -23,7 +25,12 @@ view Page() {
       <Toolbar/>
     </header>
     <Basin/>
-    <div class="controls"><PlayButton/><WaterControls/><SoundControls/></div>
-    <div class="sheets"><VerdictCard/><Rack/></div>
+    <div class="controls">
+      <PlayButton/>
+      if not desk.is_writing { <WaterControls/> }
+      <SoundControls/>
+    </div>
+    if desk.is_writing { <Editor/> } else { <div class="sheets"><VerdictCard/><Rack/></div> }
+    <toasts.ToastList/>
   </main>
 }

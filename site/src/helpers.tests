@@ -1,3 +1,4 @@
+import test_tabs { BrowserTab, css, open_tab }
 import ./sound/score { Tone }
 import ./sound/speaker { Speaker }
 
@@ -8,4 +9,19 @@ pub SilentSpeaker is Speaker {
   fn play(self, _tone: Tone, _start: F64, _seconds: F64) {}
   fn damp(self, _at: F64) {}
   fn hush(self) {}
+}
+
+pub fn open_own_tune() -> BrowserTab {
+  tab = open_tab("/")
+  tab.type("Envelope", "Your own tune")
+  tab
+}
+
+pub fn click_each(tab: BrowserTab, labels: [Str]) {
+  for label in labels { tab.click(label) }
+}
+
+// The name and value on each stamp that isn't floating.
+pub fn stuck(tab: BrowserTab) -> Text {
+  tab.texts(css(".stamp:not(.floating)")).map(face => face.replace(" ", "")).join(" ")
 }

@@ -1,4 +1,5 @@
 // The tune that's in the basin, and how deep the water is.
+import extra/undo
 import ../music/samples { Choice }
 import ../music/tune { Tempo, Tune }
 import ../rules/depth { matching_depth }
@@ -9,6 +10,8 @@ import ./drawer
 
 pub var choice = Choice.own
 pub var tune = Tune {}
+pub var history = undo.History<Tune>.new()
+pub var is_writing = false
 pub var depth = 0
 
 // The id of the stamp that was tapped.
@@ -26,18 +29,26 @@ pub fn open(wanted: Choice) {
   @choice = wanted
   drawer.remember(wanted)
   lay_out(drawer.load(wanted))
+  @history.clear()
+  @is_writing = @tune.notes.is_empty()
 }
 
-// Follows a change that another tab has made to this envelope.
+// Follows a change that another tab has made to this envelope. Undo would erase that change.
 pub fn catch_up() {
   saved = drawer.load(@choice)
-  if saved != @tune { lay_out(saved) }
+  if saved == @tune { return }
+  lay_out(saved)
+  @history.clear()
 }
 
 fn lay_out(take fresh: Tune) {
+  drain()
+  @tune = fresh
+}
+
+fn drain() {
   @depth = 0
   @selected = none
-  @tune = fresh
 }
 
 pub fn fill_to(wanted: Int) { @depth = wanted.clamp(0, @deepest) }
@@ -51,10 +62,41 @@ pub fn tap(id: Size) {
   @selected = if @selected == id { none } else { id }
 }
 
+pub fn deselect() { @selected = none }
+
 pub fn toggle_glue() {
   id = @selected else return
   before = copy @level
+  @history.record(@tune)
   @tune.notes[id].is_glued = not @tune.notes[id].is_glued
   @depth = matching_depth(@levels, before, @depth, id)
   drawer.save(@choice, @tune)
+}
+
+// An envelope has to be dry to be written on.
+pub fn set_writing(is_on: Bool) {
+  @is_writing = is_on
+  drain()
+}
+
+// Replaces the tune, as one step that can be undone.
+pub fn rewrite(take edited: Tune, then_select: Size? = none) {
+  if edited != @tune { @history.record(@tune) }
+  lay_out(edited)
+  if then_select is some(id) and id < @tune.notes.size { @selected = id }
+  drawer.save(@choice, @tune)
+}
+
+pub type Travel = back | forward
+
+// The tempo is left alone, since changing it isn't a step.
+pub fn travel(direction: Travel) {
+  tempo = @tune.tempo
+  drain()
+  match direction {
+    :back => @history.undo(edit @tune)
+    :forward => @history.redo(edit @tune)
+  }
+
+  set_tempo(tempo)
 }

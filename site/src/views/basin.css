@@ -17,6 +17,8 @@
   transition: height 0.4s;
 }
 
+.basin.shallow { --height: 350px }
+
 .basin.wet {
   --envelope-top: 172px;
   --surface: calc(146px - var(--fullness) * 90px);

@@ -67,3 +67,15 @@
 @keyframes sweep {
   to { translate: 100% }
 }
+
+.next-stamp {
+  position: absolute;
+  top: calc(18px + var(--pitch-room) / 2);
+  width: 40px;
+  height: var(--stamp-height);
+  margin-left: 4px;
+  border: 2px dashed;
+  color: #76603a;
+  font-size: 1.3rem;
+  text-align: center;
+}

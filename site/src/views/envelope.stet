@@ -4,7 +4,7 @@ import ./layout { Layout }
 import ./stamp { StampButton }
 
 pub view Envelope() {
-  live layout = Layout(desk.tune)
+  live layout = Layout(desk.tune, is_writing: desk.is_writing)
 
   <div class="envelope" style.min-width="{@layout.least_width + 60}px">
     <div class="lane">
@@ -15,8 +15,20 @@ pub view Envelope() {
         stuck = desk.level.stamps.first_where(stamp => stamp.id == written.id)
         <StampButton written={written} stuck={stuck} layout={@layout}/>
       }
+      if desk.is_writing { <NextStamp layout={@layout}/> }
     </div>
   </div>
+}
+
+view NextStamp(layout: Layout) {
+  <button
+    class="plain next-stamp"
+    aria-label="Go to the end"
+    style.left="{layout.across(desk.dry.ticks)}%"
+    on.click={desk.deselect()}
+  >
+    "+"
+  </button>
 }
 
 view BarLines(layout: Layout) {

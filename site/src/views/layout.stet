@@ -11,8 +11,8 @@ const least_range = 7
 
 pub data Layout { ticks: Int, least_width: Int, middle: F64, range: F64 }
 
-pub fn Layout.new(tune: Tune) -> Layout {
-  ticks = max(tune.ticks(), 1)
+pub fn Layout.new(tune: Tune, is_writing: Bool = false) -> Layout {
+  ticks = if is_writing { room_to_write(tune) } else { max(tune.ticks(), 1) }
   shortest = tune.notes.map(note => note.length.ticks).min() else 2
   degrees = tune.notes.filter_map(note => note.pitch?.degree())
   (lowest, highest) = (degrees.min() else 0, degrees.max() else 0)
@@ -22,6 +22,13 @@ pub fn Layout.new(tune: Tune) -> Layout {
     middle: F64(lowest + highest) / 2.0,
     range: F64(max(highest - lowest, least_range)),
   }
+}
+
+// There's always an empty bar after the tune, and there are four bars to begin with.
+fn room_to_write(tune: Tune) -> Int {
+  bar = tune.bars.meter.bar
+  beyond = max(tune.ticks() - 1, 2 * bar) + 2 * bar
+  beyond - tune.bars.ticks_into_bar(beyond)
 }
 
 // A time, as a percentage of the envelope's width.

@@ -1,3 +1,4 @@
+import icons { Icon }
 import ../music/samples { Choice }
 import ../state/desk
 
@@ -8,5 +9,16 @@ pub view Toolbar() {
         <option value={choice.name}>{choice.title}</option>
       }
     </select>
+    <button
+      class.primary={desk.is_writing}
+      disabled={desk.is_writing and desk.tune.notes.is_empty()}
+      on.click={desk.set_writing(not desk.is_writing)}
+    >
+      if desk.is_writing {
+        <Icon name={icons.droplets}/>"Soak it"
+      } else {
+        <Icon name={icons.pen_line}/>"Edit the tune"
+      }
+    </button>
   </div>
 }

@@ -1,0 +1,68 @@
+import test_tabs { css, open_tab, wait }
+import ./helpers { SilentSpeaker, click_each, open_own_tune, stuck }
+import ./sound/speaker { Speaker }
+
+with test_tabs, Speaker = SilentSpeaker {}
+
+test "a tune can be written, kept and soaked" {
+  tab = open_own_tune()
+  expect tab.is_disabled("Play") and tab.is_disabled("Remove") and tab.is_disabled("Soak it")
+  click_each(tab, ["C4", "D4", "dotted quarter note", "E4", "eighth note", "Add a rest"])
+  tab.reload()
+  expect stuck(tab) == "C1 D1 E1½ –½"
+  tab.click("Raise the water")
+  expect stuck(tab) == "C2 E1½ –½"
+}
+
+test "edits go to the tapped stamp, and new stamps in front of it" {
+  tab = open_own_tune()
+  click_each(tab, ["C4", "G4", "Stamp 2, G4", "D4", "E4", "Higher", "Longer"])
+  expect stuck(tab) == "C1 D1 E1 G♯1½"
+  click_each(tab, ["Stamp 2, D4", "Remove", "Spell with flats", "Lower", "Shorter"])
+  expect stuck(tab) == "C1 E♭¾ G♯1½"
+  click_each(tab, ["Go to the end", "B♭4"])
+  expect stuck(tab) == "C1 E♭¾ G♯1½ B♭1"
+}
+
+test "the meter and the pickup change the verdict" {
+  tab = open_own_tune()
+  click_each(tab, ["G4", "C5", "E5", "G5", "D5"])
+  tab.type("Meter", "3/4 time")
+  tab.type("Pickup", "Pickup: quarter")
+  click_each(tab, ["Soak it", "Raise the water"])
+  expect stuck(tab) == "G1 C3 D1"
+}
+
+test "Clear stops the music, and can be undone and redone" {
+  tab = open_tab("/")
+  tab.type("Water level", "5")
+  click_each(tab, ["Play", "Stamp 26, C4", "Edit the tune"])
+  expect tab.count(css(".floating")) == 0
+  tab.click("Clear")
+  wait(1s)
+  expect tab.count(css(".stamp")) == 0 and tab.is_disabled("Play")
+  tab.type("Tempo", "50")
+  tab.click("Undo")
+  expect tab.count(css(".stamp")) == 26 and tab.is_visible("♩ = 50")
+  tab.click("Redo")
+  tab.reload()
+  expect tab.count(css(".stamp")) == 0
+  tab.click("Restore the original")
+  expect tab.count(css(".stamp")) == 26
+}
+
+test "Undo never brings in another envelope's tune" {
+  tab = open_tab("/")
+  click_each(tab, ["Edit the tune", "Remove"])
+  expect not tab.is_disabled("Undo")
+  tab.type("Envelope", "Your own tune")
+  expect tab.is_disabled("Undo")
+}
+
+test "a full envelope says so" {
+  tab = open_tab("/")
+  tab.store(:local, "tunes", `{"disguise":"4/4` + " C4:8".repeat(199) + `"}`)
+  click_each(tab, ["Edit the tune", "D4", "E4"])
+  expect tab.count(css(".stamp")) == 200
+  expect tab.is_visible("An envelope holds 200 stamps at most.")
+}
