@@ -66,3 +66,24 @@ test "a full envelope says so" {
   expect tab.count(css(".stamp")) == 200
   expect tab.is_visible("An envelope holds 200 stamps at most.")
 }
+
+test "a chord changes which note is left, and can be changed and removed" {
+  tab = open_own_tune()
+  click_each(tab, ["E4", "D4", "Add a chord at bar 1, beat 1", "Root A", "Minor", "Done"])
+  click_each(tab, ["Soak it", "Raise the water"])
+  expect tab.texts(css(".postmark")) == ["Am"] and stuck(tab) == "E2"
+  click_each(tab, ["Edit the tune", "Am chord at bar 1, beat 1", "Root E", "Done"])
+  click_each(tab, ["Em chord at bar 1, beat 1", "Remove the chord", "Soak it", "Raise the water"])
+  expect tab.count(css(".postmark")) == 0 and stuck(tab) == "D2"
+}
+
+test "a passing note's own postmark washes out with it" {
+  tab = open_own_tune()
+  click_each(tab, ["C4", "D4", "E4"])
+  for (beat, root) in [(1, "C"), (2, "G"), (3, "A")] {
+    click_each(tab, ["Add a chord at bar 1, beat {beat}", "Root {root}", "Done"])
+  }
+
+  click_each(tab, ["Soak it", "Raise the water"])
+  expect tab.texts(css(".washed")) == ["G"] and stuck(tab) == "C2 E1"
+}

@@ -38,13 +38,13 @@ pub const mozart = written("""
   """)
 
 // The envelopes that there are to choose from. `finding` says what to listen for in the skeleton.
-pub table Choice | title: Str            | teaser: Str                            | finding: Str {
-  disguise       | "A tune in disguise"  | "You know the one underneath."         | "It was “Twinkle, Twinkle” all along."
-  minuet         | "Minuet in G"         | "Petzold, about 1725."                 | "It ends on a scale: C, B, A, G."
-  ode_to_joy     | "Ode to Joy"          | "Beethoven, 1824."                     | "Only the second half gets home to D."
-  greensleeves   | "Greensleeves"        | "English, about 1580."                 | "It closes in on A from both sides."
-  mozart         | "Variation I, K. 265" | "Mozart, about 1781."                  | "That's Mozart's theme, recovered."
-  own            | "Your own tune"       | "Each key that you play adds a stamp." | ""
+pub table Choice | title: Str            | teaser: Str                    | finding: Str {
+  disguise       | "A tune in disguise"  | "You know the one underneath." | "It was “Twinkle, Twinkle” all along."
+  minuet         | "Minuet in G"         | "Petzold, about 1725."         | "It ends on a scale: C, B, A, G."
+  ode_to_joy     | "Ode to Joy"          | "Beethoven, 1824."             | "Only the second half gets home to D."
+  greensleeves   | "Greensleeves"        | "English, about 1580."         | "It closes in on A from both sides."
+  mozart         | "Variation I, K. 265" | "Mozart, about 1781."          | "That's Mozart's theme, recovered."
+  own            | "Your own tune"       | ""                             | ""
 }
 
 // What an envelope holds until someone changes it.

@@ -1,5 +1,6 @@
 // Writing on the envelope. A new stamp goes in front of the selected one, or else at the end.
 import widgets/toasts
+import ../music/chord { Chord }
 import ../music/editing { resized, transposed }
 import ../music/pitch { Accidental, Pitch }
 import ../music/rhythm { Bars, Length }
@@ -64,6 +65,18 @@ pub fn nudge(how: Nudge) {
   edited.notes[id] = note
   desk.rewrite(edited, then_select: desk.selected)
   player.audition(note.pitch)
+}
+
+pub fn set_chord(tick: Int, chord: Chord?) {
+  var edited = desk.tune
+  if chord is some(chosen) {
+    edited.chords[tick] = chosen
+    player.audition_chord(chosen)
+  } else {
+    _ = edited.chords.swap_remove(tick)
+  }
+
+  desk.rewrite(edited)
 }
 
 pub fn set_bars(bars: Bars) { desk.rewrite(Tune { ..desk.tune, bars }) }

@@ -1,8 +1,9 @@
 // Loops whichever level is in the basin.
+import ../music/chord { Chord }
 import ../music/pitch { Pitch }
 import ../music/rhythm { ticks_per_quarter }
 import ../rules/level { Stamp }
-import ../sound/score { Tone, accompaniment_at, echo_at, melody_from }
+import ../sound/score { Tone, accompaniment_at, echo_at, melody_from, voicing }
 import ../sound/speaker { Speaker }
 import ./desk
 
@@ -93,4 +94,8 @@ pub fn audition(pitch: Pitch?) {
   now = Speaker.now()
   Speaker.damp(now)
   play([Tone { voice: :melody, midi, ticks: ticks_per_quarter }], now)
+}
+
+pub fn audition_chord(chord: Chord) {
+  if not @is_playing { play(voicing(chord, ticks_per_quarter), Speaker.now()) }
 }

@@ -6,6 +6,12 @@ const bubble_count = 14
 pub view Basin() {
   live fullness = F64(desk.depth) / F64(max(desk.deepest, 1))
 
+  caption = if desk.is_writing {
+    "The keys add stamps, and the circles add chords."
+  } else {
+    desk.choice.teaser
+  }
+
   <section
     class="basin"
     class.shallow={desk.is_writing}
@@ -13,7 +19,7 @@ pub view Basin() {
     aria-label="Basin"
     style.--fullness={@fullness}
   >
-    <p class="title"><b>"{desk.choice.title}."</b>" {desk.choice.teaser}"</p>
+    <p class="title"><b>"{desk.choice.title}."</b>" {caption}"</p>
     <div class="water behind"></div>
     <div class="scroller"><Envelope/></div>
     <div class="water in-front">

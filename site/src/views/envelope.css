@@ -38,23 +38,6 @@
   line-height: 1.1;
 }
 
-.postmark {
-  position: absolute;
-  bottom: 5px;
-  display: grid;
-  place-content: center;
-  min-width: 44px;
-  height: 44px;
-  padding: 0 5px;
-  border: 4px double;
-  border-radius: 22px;
-  color: #3a3550;
-  font: 700 15px var(--font-heading);
-  rotate: -9deg;
-}
-
-.postmark.washed { opacity: 0.3; filter: blur(1px) }
-
 /* It's drawn afresh at each tick, and sweeps across that tick's width. */
 .playhead {
   position: absolute;

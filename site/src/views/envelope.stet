@@ -1,6 +1,7 @@
 import ../state/desk
 import ../state/player
 import ./layout { Layout }
+import ./postmarks { ChordSlots, Postmarks }
 import ./stamp { StampButton }
 
 pub view Envelope() {
@@ -9,7 +10,7 @@ pub view Envelope() {
   <div class="envelope" style.min-width="{@layout.least_width + 60}px">
     <div class="lane">
       <BarLines layout={@layout}/>
-      <Postmarks layout={@layout}/>
+      if desk.is_writing { <ChordSlots layout={@layout}/> } else { <Postmarks layout={@layout}/> }
       <Playhead layout={@layout}/>
       for written in desk.dry.stamps {
         stuck = desk.level.stamps.first_where(stamp => stamp.id == written.id)
@@ -50,17 +51,4 @@ view Playhead(layout: Layout) {
     style.width="{layout.across(1)}%"
     style.animation-duration="{player.tick_seconds}s"
   ></i>
-}
-
-view Postmarks(layout: Layout) {
-  for tick in 0..layout.ticks {
-    chord = desk.tune.chords.get(tick) else continue
-    <span
-      class="postmark"
-      class.washed={not desk.washed_tune.chords.has(tick)}
-      style.left="{layout.across(tick)}%"
-    >
-      {chord.label()}
-    </span>
-  }
 }

@@ -1,0 +1,23 @@
+.postmark, .vacant {
+  display: grid;
+  place-content: center;
+  min-width: 44px;
+  height: 44px;
+  padding: 0 5px;
+  border: 4px double;
+  border-radius: 22px;
+  color: #3a3550;
+  font: 700 15px var(--font-heading);
+  rotate: -9deg;
+}
+
+span.postmark, .slot { position: absolute; bottom: 5px }
+.washed { opacity: 0.3; filter: blur(1px) }
+.vacant { border: 1px dashed; color: #8f7a52; font-weight: 400; rotate: none }
+button.postmark:hover, .vacant:hover { background: #fffaf0 }
+
+.picker { display: grid; gap: 0.8rem }
+.roots, .qualities { display: grid; grid-template-columns: repeat(6, 1fr); gap: 4px }
+.qualities { grid-template-columns: repeat(3, 1fr) }
+.roots button, .qualities button { min-width: 0; padding-inline: 0 }
+.picker [aria-pressed="true"] { background: #3a3550; color: white }
