@@ -1,20 +1,18 @@
+main, header {
+  display: flex;
+  flex-wrap: wrap;
+  align-items: center;
+  justify-content: space-between;
+}
+
 main {
-  display: grid;
-  grid-template-columns: minmax(0, 1fr);
-  gap: 1.4rem;
+  gap: 1.4rem clamp(1rem, 3vw, 2.5rem);
   max-width: 84rem;
   margin: 0 auto;
   padding: 1rem clamp(1rem, 3vw, 2.5rem) 3rem;
 }
 
-header, .controls {
-  display: flex;
-  flex-wrap: wrap;
-  align-items: center;
-  justify-content: space-between;
-  gap: 0.8rem 2.5rem;
-}
-
+header { gap: 0.8rem 2rem; width: 100% }
 h1 { color: #23476f; font-size: clamp(1.5rem, 4vw, 2.1rem); font-style: italic; line-height: 1.1 }
 hgroup p { margin: 0.2rem 0 0 }
 
@@ -23,4 +21,5 @@ hgroup p { margin: 0.2rem 0 0 }
   grid-template-columns: repeat(auto-fit, minmax(min(28rem, 100%), 1fr));
   align-items: start;
   gap: 1.2rem;
+  width: 100%;
 }

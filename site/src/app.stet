@@ -25,12 +25,11 @@ view Page() {
       <Toolbar/>
     </header>
     <Basin/>
-    <div class="controls">
-      <PlayButton/>
-      if not desk.is_writing { <WaterControls/> }
-      <SoundControls/>
-    </div>
-    if desk.is_writing { <Editor/> } else { <div class="sheets"><VerdictCard/><Rack/></div> }
+    if desk.is_writing { <Editor/> }
+    <PlayButton/>
+    if not desk.is_writing { <WaterControls/> }
+    <SoundControls/>
+    if not desk.is_writing { <div class="sheets"><VerdictCard/><Rack/></div> }
     <toasts.ToastList/>
   </main>
 }

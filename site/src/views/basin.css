@@ -6,6 +6,7 @@
   --surface: calc(var(--envelope-top) + var(--envelope-height) - 8px);
   --drift: 1.1s cubic-bezier(0.4, 0, 0.2, 1);
   position: relative;
+  width: 100%;
   height: var(--height);
   overflow: clip;
   border-radius: 10px 10px 34px 34px;
@@ -22,15 +23,6 @@
 .basin.wet {
   --envelope-top: 172px;
   --surface: calc(146px - var(--fullness) * 90px);
-}
-
-.scroller {
-  position: absolute;
-  inset: 0;
-  display: flex;
-  padding: 0 22px;
-  overflow: auto hidden;
-  scrollbar-color: #fff9 transparent;
 }
 
 /* The water is one wave wider than the basin, so that it can slide along by a wave and repeat. */
@@ -50,7 +42,7 @@
   animation-duration: 11s;
 }
 
-.water.in-front { background: linear-gradient(#3fb4c870, #3fb4c824 46px, #2a8fb51c) }
+.water.in-front { background: linear-gradient(#3fb4c848, #3fb4c81c 46px, #2a8fb514) }
 
 .bubble {
   position: absolute;

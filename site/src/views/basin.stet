@@ -1,5 +1,5 @@
 import ../state/desk
-import ./envelope { Envelope }
+import ./scroller { Scroller }
 
 const bubble_count = 14
 
@@ -21,7 +21,7 @@ pub view Basin() {
   >
     <p class="title"><b>"{desk.choice.title}."</b>" {caption}"</p>
     <div class="water behind"></div>
-    <div class="scroller"><Envelope/></div>
+    <Scroller/>
     <div class="water in-front">
       for bubble in 0..bubble_count {
         <i class="bubble" style.left="{(bubble * 37 + 5) % 97}%" style.--turn={bubble % 5}></i>

@@ -9,8 +9,8 @@ import ./piano { Piano }
 
 pub view Editor() {
   <section class="sheet editor" aria-label="Writing desk">
-    <div class="tools"><NewStampTools/><TargetTools/></div>
     <Piano/>
+    <div class="tools"><NewStampTools/><TargetTools/></div>
     <div class="tools"><BarTools/><HistoryTools/></div>
   </section>
 }

@@ -4,6 +4,7 @@
   position: relative;
   top: var(--envelope-top);
   flex: 1;
+  min-width: calc(var(--lane-width) + 60px);
   height: var(--envelope-height);
   padding: 0 22px;
   border: 8px solid transparent;
@@ -14,6 +15,10 @@
       border-box;
   box-shadow: 0 6px 16px #16343c40;
   transition: top var(--drift);
+}
+
+@media (min-width: 76rem) {
+  .squeezable { min-width: 0 }
 }
 
 .lane { position: relative; height: 100% }

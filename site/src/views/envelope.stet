@@ -4,19 +4,26 @@ import ./layout { Layout }
 import ./postmarks { ChordSlots, Postmarks }
 import ./stamp { StampButton }
 
-pub view Envelope() {
-  live layout = Layout(desk.tune, is_writing: desk.is_writing)
+// Up to this many pixels, a wide window squeezes the stamps a little so that the whole tune shows.
+const widest_to_squeeze = 1440
 
-  <div class="envelope" style.min-width="{@layout.least_width + 60}px">
+pub view Envelope(layout: Layout) {
+  width = layout.ticks * layout.tick_width
+
+  <div
+    class="envelope"
+    class.squeezable={width <= widest_to_squeeze}
+    style.--lane-width="{width}px"
+  >
     <div class="lane">
-      <BarLines layout={@layout}/>
-      if desk.is_writing { <ChordSlots layout={@layout}/> } else { <Postmarks layout={@layout}/> }
-      <Playhead layout={@layout}/>
+      <BarLines layout={layout}/>
+      if desk.is_writing { <ChordSlots layout={layout}/> } else { <Postmarks layout={layout}/> }
+      <Playhead layout={layout}/>
       for written in desk.dry.stamps {
         stuck = desk.level.stamps.first_where(stamp => stamp.id == written.id)
-        <StampButton written={written} stuck={stuck} layout={@layout}/>
+        <StampButton written={written} stuck={stuck} layout={layout}/>
       }
-      if desk.is_writing { <NextStamp layout={@layout}/> }
+      if desk.is_writing { <NextStamp layout={layout}/> }
     </div>
   </div>
 }

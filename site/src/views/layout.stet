@@ -9,7 +9,7 @@ const narrowest_stamp = 30
 // leaps.
 const least_range = 7
 
-pub data Layout { ticks: Int, least_width: Int, middle: F64, range: F64 }
+pub data Layout { ticks: Int, tick_width: Int, middle: F64, range: F64 }
 
 pub fn Layout.new(tune: Tune, is_writing: Bool = false) -> Layout {
   ticks = if is_writing { room_to_write(tune) } else { max(tune.ticks(), 1) }
@@ -18,7 +18,7 @@ pub fn Layout.new(tune: Tune, is_writing: Bool = false) -> Layout {
   (lowest, highest) = (degrees.min() else 0, degrees.max() else 0)
   Layout {
     ticks,
-    least_width: ticks * narrowest_stamp / min(shortest, 2),
+    tick_width: narrowest_stamp / min(shortest, 2),
     middle: F64(lowest + highest) / 2.0,
     range: F64(max(highest - lowest, least_range)),
   }

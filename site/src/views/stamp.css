@@ -53,14 +53,15 @@
   container-type: inline-size;
 }
 
-.face b { font-size: clamp(14px, 58cqw, 23px); font-weight: 700 }
-.face small { color: inherit; font-size: 13px }
+.face b { font-size: clamp(11px, 66cqw, 23px); font-weight: 700 }
+.face small { color: inherit; font-size: clamp(11px, 60cqw, 13px) }
 
 @keyframes bob {
   to { transform: translateY(6px) rotate(-5deg) }
 }
 
-.stamp[aria-pressed="true"], .stamp.served { z-index: 1 }
+.stamp.served { z-index: 1 }
+.stamp[aria-pressed="true"] { z-index: 2 }
 
 .stamp[aria-pressed="true"]::before, .stamp.served::before {
   content: "";

@@ -3,3 +3,9 @@
 .gauge p { display: flex; flex-wrap: wrap; justify-content: space-between; gap: 0 0.5rem; margin: 0 }
 .gauge span { color: var(--muted-foreground) }
 .gauge input { width: 100% }
+
+@media (max-width: 40rem) {
+  .water-controls { flex-basis: 12rem; flex-wrap: wrap; gap: 0.5rem }
+  .primary { flex: 1 }
+  .gauge { flex-basis: 100%; order: 1 }
+}
