@@ -1,4 +1,6 @@
+import router
 import widgets/toasts
+import widgets/tooltips
 import ./sound/speaker { Speaker }
 import ./sound/synth { Synth }
 import ./views/editor { Editor }
@@ -7,6 +9,7 @@ import ./state/desk
 import ./state/drawer
 import ./views/toolbar { Toolbar }
 import ./views/transport { PlayButton, SoundControls }
+import ./state/mail
 import ./views/basin { Basin }
 import ./views/verdict { VerdictCard }
 import ./views/water { WaterControls }
@@ -14,6 +17,12 @@ import ./views/water { WaterControls }
 with Speaker = Synth {}
 
 task reopen { desk.open(drawer.last_choice()) }
+
+task open_links {
+  restart on router.fragment()
+
+  mail.receive(router.fragment())
+}
 
 view Page() {
   <main class="light">
@@ -30,6 +39,7 @@ view Page() {
     if not desk.is_writing { <WaterControls/> }
     <SoundControls/>
     if not desk.is_writing { <div class="sheets"><VerdictCard/><Rack/></div> }
+    <tooltips.Tooltips/>
     <toasts.ToastList/>
   </main>
 }

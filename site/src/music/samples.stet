@@ -45,6 +45,7 @@ pub table Choice | title: Str            | teaser: Str                    | find
   greensleeves   | "Greensleeves"        | "English, about 1580."         | "It closes in on A from both sides."
   mozart         | "Variation I, K. 265" | "Mozart, about 1781."          | "That's Mozart's theme, recovered."
   own            | "Your own tune"       | ""                             | ""
+  received       | "From a link"         | ""                             | ""
 }
 
 // What an envelope holds until someone changes it.
@@ -55,6 +56,6 @@ pub fn Choice.original(self) -> Tune {
     :ode_to_joy => ode_to_joy
     :greensleeves => greensleeves
     :mozart => mozart
-    :own => Tune {}
+    :own | :received => Tune {}
   }
 }

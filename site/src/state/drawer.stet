@@ -8,6 +8,8 @@ import ./desk
 live tunes = storage.slot("tunes", Map<Text, Text>(), on.outside_change: desk.catch_up())
 live last_opened = storage.slot("last-opened", "")
 
+pub fn has(choice: Choice) -> Bool { @tunes.value.has(choice.name) }
+
 pub fn load(choice: Choice) -> Tune {
   saved = @tunes.value.get(choice.name) else return choice.original()
   notation.parse(saved) else choice.original()

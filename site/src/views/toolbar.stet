@@ -1,4 +1,6 @@
 import icons { Icon }
+import ../state/drawer
+import ../state/mail
 import ../music/samples { Choice }
 import ../state/desk
 
@@ -6,6 +8,7 @@ pub view Toolbar() {
   <div class="row">
     <select aria-label="Envelope" value={desk.choice} on.change={desk.open(value)}>
       for choice in Choice.all {
+        if choice == :received and desk.choice != choice and not drawer.has(choice) { continue }
         <option value={choice.name}>{choice.title}</option>
       }
     </select>
@@ -19,6 +22,14 @@ pub view Toolbar() {
       } else {
         <Icon name={icons.pen_line}/>"Edit the tune"
       }
+    </button>
+    <button
+      class="icon"
+      aria-label="Copy a link"
+      data-tip="Copy a link to this tune"
+      on.click={mail.copy_link()}
+    >
+      <Icon name={icons.link}/>
     </button>
   </div>
 }

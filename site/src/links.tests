@@ -1,0 +1,35 @@
+import test_tabs { css, open_tab }
+import ./helpers { SilentSpeaker, click_each, stuck }
+import ./sound/speaker { Speaker }
+
+with test_tabs, Speaker = SilentSpeaker {}
+
+test "a link carries the tune, its chords and its glue to someone else" {
+  tab = open_tab("/")
+  click_each(tab, ["Stamp 6, G♯4", "Glue it down", "Copy a link"])
+  link = tab.copied() else ""
+  friend = open_tab("/#{link.cut('#').1 else ""}", browser: "friend")
+  expect stuck(friend) == stuck(tab) and friend.is_visible("Stamp 6, G♯4, glued")
+  expect friend.texts(css(".postmark")) == ["C", "F", "C", "Dm", "C", "G7", "C"]
+}
+
+test "changes to a tune from a link survive a reload" {
+  tab = open_tab("/#4/4_C4:4_D4:4_end")
+  click_each(tab, ["Edit the tune", "E4"])
+  tab.reload()
+  expect stuck(tab) == "C1 D1 E1"
+}
+
+test "a second link can be undone" {
+  tab = open_tab("/#4/4_C4:4_end")
+  tab.visit("/#4/4_G4:2_end")
+  expect stuck(tab) == "G2"
+  click_each(tab, ["Edit the tune", "Undo"])
+  expect stuck(tab) == "C1"
+}
+
+test "a link that's damaged or cut short is refused" {
+  tab = open_tab(each("/#4/4_C4:4_H4:4_end", "/#4/4_C4:4_D4:4"))
+  expect tab.is_visible("The tune in this link can't be read.")
+  expect tab.count(css(".stamp")) == 26
+}
