@@ -9,6 +9,7 @@ import ./state/desk
 import ./state/drawer
 import ./views/toolbar { Toolbar }
 import ./views/transport { PlayButton, SoundControls }
+import ./state/keys
 import ./state/mail
 import ./views/basin { Basin }
 import ./views/verdict { VerdictCard }
@@ -25,7 +26,7 @@ task open_links {
 }
 
 view Page() {
-  <main class="light">
+  <main class="light" on.keydown={keys.press(event)}>
     <header>
       <hgroup>
         <h1>"Soaking a Melody Apart"</h1>

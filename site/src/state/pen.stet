@@ -1,8 +1,8 @@
 // Writing on the envelope. A new stamp goes in front of the selected one, or else at the end.
 import widgets/toasts
 import ../music/chord { Chord }
-import ../music/editing { resized, transposed }
-import ../music/pitch { Accidental, Pitch }
+import ../music/editing { nearest_pitch, resized, transposed }
+import ../music/pitch { Accidental, Letter, Name, Pitch }
 import ../music/rhythm { Bars, Length }
 import ../music/tune { Note, Tune, max_notes }
 import ./desk
@@ -39,6 +39,10 @@ pub fn add(pitch: Pitch?) {
   edited.notes.insert(@cursor, Note { pitch, length: @length })
   desk.rewrite(edited, then_select: @cursor + 1)
   player.audition(pitch)
+}
+
+pub fn add_nearest(letter: Letter) {
+  add(nearest_pitch(Name { letter }, desk.tune.notes[..@cursor]))
 }
 
 pub fn remove() {

@@ -1,4 +1,5 @@
 .piano { display: flex; padding-bottom: 4px; overflow-x: auto; border-top: 5px solid #b3303a }
+.piano:focus { outline: none }
 
 button {
   display: grid;

@@ -10,7 +10,8 @@ pub view Piano() {
     Window.scroll("piano", lowest_octave_width, 0)
   }
 
-  <div id="piano" class="piano" role="group" aria-label="Keyboard">
+  // It takes the focus so that typed letters add notes, and don't pick another envelope.
+  <div tabindex="-1" autofocus id="piano" class="piano" role="group" aria-label="Keyboard">
     for octave in 3..=6 {
       for name in twelve_names(pen.spelling) key name.semitone() {
         pitch = Pitch { name, octave }

@@ -1,6 +1,7 @@
 import icons { Icon }
 import ../state/drawer
 import ../state/mail
+import ./help { KeyHelp }
 import ../music/samples { Choice }
 import ../state/desk
 
@@ -31,5 +32,6 @@ pub view Toolbar() {
     >
       <Icon name={icons.link}/>
     </button>
+    <KeyHelp/>
   </div>
 }

@@ -1,0 +1,37 @@
+import test_tabs { css, open_tab }
+import ./helpers { SilentSpeaker, open_own_tune, stuck }
+import ./sound/speaker { Speaker }
+
+with test_tabs, Speaker = SilentSpeaker {}
+
+test "a tune can be typed as soon as its envelope is chosen" {
+  tab = open_own_tune()
+  for key in "a 2 b c up r backspace 6 d e mod+z".split(' ') {
+    tab.press(key.replace("mod", "ctrl"))
+  }
+
+  expect stuck(tab) == "A1 B½ C♯½ D2" and tab.is_visible("Stamp 4, D5")
+}
+
+test "while soaking, the keys move the water and G means glue" {
+  tab = open_tab("/")
+  for key in ["s", "g", "w", "w", "s", "p"] { tab.press(key) }
+  expect tab.texts(css(".gauge p > *")) == ["Level 1", "21 of 26 stuck"] and tab.is_visible("Stop")
+  tab.click("Stamp 2, D4, floating")
+  tab.press("g")
+  expect tab.is_visible("Stamp 2, D4, glued")
+}
+
+test "the help lists the keys that work now" {
+  tab = open_tab("/")
+  tab.click("Keyboard shortcuts")
+  expect tab.texts(css("dialog kbd.shortcut")) == ["P", "W", "S", "G"]
+}
+
+test "random clicking and typing never breaks the page" {
+  set_time_limit(120s)
+  tab = open_tab("/")
+  tab.type("Envelope", each("A tune in disguise", "Greensleeves", "Your own tune"))
+  tab.run_random_steps(30)
+  expect tab.count(css(".envelope")) == 1
+}
