@@ -8,7 +8,7 @@ import ./speaker { Speaker }
 data Timbre { volume: F64, sustain: F64, overtone: F64, brightness: F64 }
 
 table timbre_of(voice: Voice) -> Timbre {
-  :melody => Timbre { volume: 0.3, sustain: 0.4, overtone: 2.0, brightness: 2.2 }
+  :melody => Timbre { volume: 0.3, sustain: 0.4, overtone: 2.0, brightness: 1.4 }
   :bass   => Timbre { volume: 0.13, sustain: 0.35, overtone: 1.0, brightness: 1.4 }
   :chord  => Timbre { volume: 0.05, sustain: 0.45, overtone: 1.0, brightness: 0.9 }
   :echo   => Timbre { volume: 0.06, sustain: 0.0, overtone: 5.0, brightness: 4.0 }
@@ -53,7 +53,11 @@ action resume(context: AudioContext) {
 
 fn new_bus(context: AudioContext) -> GainNode {
   bus = GainNode(context)
-  bus.connect(context.destination)
+
+  // A wave that's bent at its own frequency sits off center, which would thump as it starts.
+  filter = BiquadFilterNode(context, type: :highpass, frequency: 40.0)
+  bus.connect(filter)
+  filter.connect(context.destination)
   bus
 }
 
