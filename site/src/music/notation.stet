@@ -54,7 +54,8 @@ pub fn parse(text: Str) -> Tune? {
     } else if word.strip_prefix("(")?.strip_suffix(")") is some(change) {
       (symbol, delay) = change.cut('+')
       ticks_later = try u16.of(try (delay else "0").to_int())
-      tune.chords[tune.ticks() + ticks_later] = try parse_chord(symbol)
+      start = try u16.of(tune.ticks() + ticks_later)
+      tune.chords[start] = try parse_chord(symbol)
     } else if word != "|" {
       if tune.notes.size == max_notes { return none }
       tune.notes.push(try parse_note(word))

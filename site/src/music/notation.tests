@@ -20,6 +20,9 @@ test "a mistake anywhere refuses the whole tune" {
   expect parse("4/4 C4:4 {mistake}") is none
 }
 
+// If the note were removed, this chord's delay would be too long to read back.
+expect parse("4/4 C4:4 (C+65535)") is none
+
 expect parse("") is none
 expect parse("5/4 C4:4") is none
 expect parse("4/4" + " C4:4".repeat(200)) is not none
