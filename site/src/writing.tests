@@ -87,3 +87,9 @@ test "a passing note's own postmark washes out with it" {
   click_each(tab, ["Soak it", "Raise the water"])
   expect tab.texts(css(".washed")) == ["G"] and stuck(tab) == "C2 E1"
 }
+
+test "a tune that's already a skeleton says why the water won't rise" {
+  tab = open_own_tune()
+  click_each(tab, ["whole note", "C4", "G4", "Soak it"])
+  expect tab.is_disabled("Raise the water") and tab.is_visible("There's nothing to soak off")
+}

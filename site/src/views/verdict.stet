@@ -10,7 +10,10 @@ pub view VerdictCard() {
 
 view Invitation() {
   <div class="words">
-    if desk.depth == 0 {
+    if desk.deepest == 0 {
+      <h2>"There's nothing to soak off"</h2>
+      <p>"Every stamp is either glued down, or the main note of its bar and chord."</p>
+    } else if desk.depth == 0 {
       <h2>"What holds a note down?"</h2>
       <p>
         "A note is stuck more firmly if it's long, if it's on a strong beat, and if it belongs to "
