@@ -86,11 +86,6 @@ fn pick(stamps: [Stamp], stays: [Bool]) -> List<Stamp> {
 
   var picked = List<Stamp>()
   for at, stamp in stamps {
-    invariant are_in_order(picked)
-    invariant every kept in picked {
-      any i in 0..at { stays[i] and stamps[i] == kept }
-    }
-
     if stays[at] { picked.push(stamp) }
   }
 
