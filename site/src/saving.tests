@@ -45,10 +45,10 @@ test "two tabs keep each other's glue" {
 
 test "a saved tune that can't be read gives way to the original" {
   tab = open_tab("/")
-  tab.store(:local, "tunes", `{"disguise":"4/4 C4:4"}`)
+  tab.store(:local, "tunes", `{"by_name":{"disguise":"4/4 C4:4"}}`)
   tab.reload()
   expect tab.count(css(".stamp")) == 1
-  tab.store(:local, "tunes", each(`{"disguise":"nonsense"}`, "["))
+  tab.store(:local, "tunes", each(`{"by_name":{"disguise":"nonsense"}}`, "["))
   tab.reload()
   expect tab.count(css(".stamp")) == 26
 }

@@ -61,7 +61,7 @@ test "Undo never brings in another envelope's tune" {
 
 test "a full envelope says so" {
   tab = open_tab("/")
-  tab.store(:local, "tunes", `{"disguise":"4/4` + " C4:8".repeat(199) + `"}`)
+  tab.store(:local, "tunes", `{"by_name":{"disguise":"4/4` + " C4:8".repeat(199) + `"}}`)
   click_each(tab, ["Edit the tune", "D4", "E4"])
   expect tab.count(css(".stamp")) == 200
   expect tab.is_visible("An envelope holds 200 stamps at most.")
