@@ -45,3 +45,11 @@ test "the rack draws every level, and a row sets the water" {
     == ["6.25", "6.25", "11.25"]
   expect tab.count(css(".rack [aria-pressed=true] rect")) == 18
 }
+
+test "a stamp that covers a gap is drawn over it, and the one that left keeps its written place" {
+  tab = open_tab("/")
+  tab.type("Water level", "3")
+  styles = ["Stamp 16, F4", "Stamp 15, G4, floating"].map(it => tab.attribute(it, "style") else "")
+  expect styles[0].contains("left: 50%; width: 6.25%;")
+  expect styles[1].contains("left: 50%; width: 3.125%;")
+}

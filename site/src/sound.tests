@@ -78,3 +78,19 @@ test "a tapped stamp sounds its note" {
   tab.click("Stamp 6, G♯4")
   expect heard(:melody) == ["68 at 0.00 for 0.58"]
 }
+
+test "a chord that has washed out isn't played" {
+  tab = open_tab("/#4/4_tempo=120_(C)_C4:4_(G)_D4:4_(Am)_E4:2_end")
+  tab.click("Raise the water")
+  tab.click("Play")
+  listen(1500ms)
+  expect heard(:bass) == ["48 at 0.00 for 1.00", "45 at 1.00 for 1.00"]
+}
+
+test "the playhead reaches bar 2 as that begins to sound" {
+  tab = open_tab("/")
+  tab.type("Tempo", "120")
+  tab.click("Play")
+  listen(1160ms)
+  expect (tab.attribute(css(".playhead"), "style") else "").starts_with("left: 12.5%;")
+}
