@@ -45,3 +45,17 @@ pub fn strength_of(level: Level, at: Size) -> Strength {
     ending: if at == level.stamps.size - 1 { ending_points } else { 0 },
   }
 }
+
+// However the points are tuned, a note never loses any by growing.
+pub proof fn longer_is_no_weaker(shorter: Int, longer: Int) {
+  require 0 < shorter <= longer
+  claim length_points(shorter) <= length_points(longer)
+}
+
+// Only ending the tune can make a note that clashes as strong as one that doesn't.
+pub proof fn a_clash_is_weaker(level: Level, outside: Size, inside: Size) {
+  require outside < level.stamps.size - 1 and inside < level.stamps.size
+  claim if clashes(level.stamps[outside]) and not clashes(level.stamps[inside]) {
+    strength_of(level, outside).total() < strength_of(level, inside).total()
+  }
+}
