@@ -1,5 +1,5 @@
 // How firmly each note is stuck, and which ones the next rise of the water takes.
-import ./level { Level }
+import ./level { Level, Stamp }
 import ./passing { is_passing }
 import ./strength { strength_of }
 
@@ -17,9 +17,20 @@ pub fn grip_of(level: Level, at: Size) -> Int {
 // The earliest wins a tie. A glued rest gets no priority, or it would silence its whole bar.
 pub fn leader_of(level: Level, at: Size) -> Size {
   require at < level.stamps.size
+  claim result < level.stamps.size and level.stamps[result].region == level.stamps[at].region
+  claim is_main(level, result)
 
   var leader = at, best = (false, -1)
   for other, stamp in level.stamps {
+    invariant leader < level.stamps.size and level.stamps[leader].region == level.stamps[at].region
+    invariant (best == (false, -1) and other <= at)
+      or (leader < other and best == (is_glued_note(level.stamps[leader]), grip_of(level, leader)))
+    invariant every seen in 0..other {
+      if level.stamps[seen].region == level.stamps[at].region {
+        best.1 >= 0 and (seen == leader or outranks(level, leader, seen))
+      }
+    }
+
     if stamp.region != level.stamps[at].region { continue }
     rank = (stamp.note.is_glued and stamp.note.pitch is not none, grip_of(level, other))
     if rank > best { (leader, best) = (other, rank) }
@@ -28,12 +39,34 @@ pub fn leader_of(level: Level, at: Size) -> Size {
   leader
 }
 
+// Whether this stamp comes ahead of every other in its region.
+pub spec fn is_main(level: Level, at: Size) -> Bool {
+  every other, stamp in level.stamps {
+    if other != at and stamp.region == level.stamps[at].region { outranks(level, at, other) }
+  }
+}
+
+spec fn outranks(level: Level, at: Size, other: Size) -> Bool {
+  (stamp, rival) = (level.stamps[at], level.stamps[other])
+  if is_glued_note(stamp) != is_glued_note(rival) { return is_glued_note(stamp) }
+  if grip_of(level, at) == grip_of(level, other) { return at < other }
+  grip_of(level, at) > grip_of(level, other)
+}
+
+spec fn is_glued_note(stamp: Stamp) -> Bool { stamp.note.is_glued and stamp.note.pitch is not none }
+
 // Whether water could lift this note at all. When none can be lifted, what's left is the skeleton.
 pub fn can_lift(level: Level, at: Size) -> Bool {
   require at < level.stamps.size
+  claim result == not is_anchored(level, at)
 
   if level.stamps[at].note.is_glued { return false }
   is_passing(level, at) or leader_of(level, at) != at
+}
+
+// Whether this stamp is glued, or is a main note that doesn't pass.
+pub spec fn is_anchored(level: Level, at: Size) -> Bool {
+  level.stamps[at].note.is_glued or (is_main(level, at) and not is_passing(level, at))
 }
 
 // The grip of the notes that will leave next, or none for a skeleton.
