@@ -23,12 +23,35 @@ pub fn Tune.ticks(self) -> Int { @notes.sum(note => note.length.ticks) }
 
 // Where the chord that sounds at `tick` began.
 pub fn Tune.latest_change(self, tick: Int) -> Int? {
+  claim if result is some(latest) { latest <= tick and @chords.has(latest) }
+  claim every start, _ in @chords {
+    if start <= tick { result is some(latest) and start <= latest }
+  }
+
   @chords.keys().filter(start => start <= tick).max()
 }
 
-pub fn Tune.chord_at(self, tick: Int) -> Chord? { @chords.get(try @latest_change(tick)) }
+pub fn Tune.chord_at(self, tick: Int) -> Chord? {
+  claim if @latest_change(tick) is some(start) {
+    result == @chords.get(start)
+  } else {
+    result is none
+  }
+
+  @chords.get(try @latest_change(tick))
+}
 
 // Bar lines and chord changes cut a tune into regions. Returns where the one with `tick` begins.
 pub fn Tune.region_at(self, tick: Int) -> Int {
+  claim if tick >= 0 {
+    result <= tick
+      and (result == 0 or @is_cut_at(result))
+      and every later in result + 1..=tick { not @is_cut_at(later) }
+  }
+
   max(tick - @bars.ticks_into_bar(tick), @latest_change(tick) else 0)
+}
+
+pub spec fn Tune.is_cut_at(self, tick: Int) -> Bool {
+  @bars.place_at(tick) == :downbeat or @chords.has(tick)
 }

@@ -9,9 +9,11 @@ pub data Stamp { key id: Size, note: Note, chord: Chord?, region: Int, start: In
 
 pub fn Stamp.ticks(self) -> Int { @end - @start }
 
-// Whether this is the same note as `earlier`, and sounds for at least all the time that it did.
+// Whether this differs from `earlier` only in its time, and has at least all that it had.
 pub spec fn Stamp.extends(self, earlier: Stamp) -> Bool {
-  @id == earlier.id and @note == earlier.note and @start <= earlier.start and earlier.end <= @end
+  self == Stamp { ..earlier, start: @start, end: @end }
+    and @start <= earlier.start
+    and earlier.end <= @end
 }
 
 pub type Level {
@@ -44,6 +46,11 @@ pub fn Level.dry(tune: Tune) -> Level {
     stamp.id == i and stamp.note == tune.notes[i] and stamp.ticks() == tune.notes[i].length.ticks
   }
 
+  claim result.bars == tune.bars
+  claim every stamp in result.stamps {
+    stamp.chord == tune.chord_at(stamp.start) and stamp.region == tune.region_at(stamp.start)
+  }
+
   var stamps = List<Stamp>(), start = 0
   for id, note in tune.notes {
     end = start + note.length.ticks
@@ -64,13 +71,35 @@ pub fn Level.stamp_at(self, tick: Int) -> Stamp? {
 // Keeps the stamps whose positions are marked in `stays`, and lengthens them to cover the gaps.
 pub fn Level.keeping(self, stays: [Bool]) -> Level {
   require stays.size == @stamps.size and stays.has(true)
-  claim result.ticks == @ticks
+  claim result.ticks == @ticks and result.bars == @bars
   claim every i, stamp in @stamps { result.has(stamp.id) == stays[i] }
   claim every stamp in result.stamps {
     any earlier in @stamps { stamp.extends(earlier) }
   }
 
+  claim shares_out_gaps(result.stamps, @stamps)
+
   Level { stamps: lengthen(pick(@stamps, stays), @ticks), ticks: @ticks, bars: @bars }
+}
+
+// Whether each two neighbors in `kept` have rightly divided what lay between them in `earlier`.
+pub spec fn shares_out_gaps(kept: [Stamp], earlier: [Stamp]) -> Bool {
+  every at in 1..kept.size {
+    every before in earlier {
+      every after in earlier {
+        if before.id == kept[at - 1].id and after.id == kept[at].id {
+          divides_gap(before, kept[at].start, after)
+        }
+      }
+    }
+  }
+}
+
+// A tick goes to the note after the gap just if that's the first note left in the tick's region.
+spec fn divides_gap(before: Stamp, border: Int, after: Stamp) -> Bool {
+  every tick in before.end..after.start {
+    (tick >= border) == (after.region != before.region and tick >= after.region)
+  }
 }
 
 fn pick(stamps: [Stamp], stays: [Bool]) -> List<Stamp> {
@@ -96,6 +125,7 @@ fn lengthen(kept: [Stamp], ticks: Int) -> List<Stamp> {
   proved require kept.size > 0 and are_in_order(kept) and kept[kept.size - 1].end <= ticks
   claim result.size == kept.size and fills(result, ticks)
   claim every i, stamp in result { stamp.extends(kept[i]) }
+  claim every i in 1..kept.size { divides_gap(kept[i - 1], result[i].start, kept[i]) }
 
   List.filled_by(kept.size, i => {
     start = if i == 0 { 0 } else { handover(kept[i - 1], kept[i]) }

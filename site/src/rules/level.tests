@@ -23,3 +23,9 @@ test "a note that's held over a bar line isn't cut short" {
 test "a bar that has emptied goes to the note before it" {
   expect keep("2/4 C4:2 D4:2 E4:2", [true, false, true]) == "C16 E8"
 }
+
+test "a note keeps its chord and its region, wherever it reaches" {
+  level = Level.dry(written("2/4 (C) C4:2 | (G) A4:4 G4:4")).keeping([false, false, true])
+  stamp = level.stamps[0]
+  expect stamp.start == 0 and stamp.region == 8 and stamp.chord?.label() == "G"
+}

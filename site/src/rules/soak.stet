@@ -1,7 +1,7 @@
 // Soaks a tune down to its skeleton. The rules that the page promises are claimed here.
 import ../music/tune { Tune }
 import ./grip { can_lift, grip_of, loosest_grip }
-import ./level { Level, fills }
+import ./level { Level, fills, shares_out_gaps }
 import ./passing { connected_by, is_passing }
 
 // Returns every level, from the tune as written to its skeleton.
@@ -33,6 +33,8 @@ fn wash(level: Level) -> Level? {
 
 spec fn follows(deeper: Level, level: Level) -> Bool {
   is_subset(deeper, level)
+    and deeper.bars == level.bars
+    and shares_out_gaps(deeper.stamps, level.stamps)
     and passing_notes_leave_first(deeper, level)
     and loosest_notes_leave_first(deeper, level)
     and glue_holds(deeper, level)
