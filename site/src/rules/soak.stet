@@ -1,6 +1,6 @@
 // Soaks a tune down to its skeleton. The rules that the page promises are claimed here.
 import ../music/tune { Tune }
-import ./grip { can_lift, grip_of, loosest_grip }
+import ./grip { can_lift, grip_of, is_anchored, is_main, loosest_grip }
 import ./level { Level, fills, shares_out_gaps }
 import ./passing { connected_by, is_passing }
 
@@ -10,6 +10,7 @@ pub fn soak(tune: Tune) -> List<Level> {
   claim every level in result { fills(level.stamps, tune.ticks()) }
   claim every depth in 1..result.size { follows(result[depth], result[depth - 1]) }
   claim has_only_glued_passing_notes(result[result.size - 1])
+  claim is_skeleton(result[result.size - 1])
 
   var levels: List<Level> = [Level.dry(tune)]
   loop {
@@ -21,7 +22,7 @@ pub fn soak(tune: Tune) -> List<Level> {
 // Raises the water once, which lifts the loosest notes. Returns none if nothing can be lifted.
 fn wash(level: Level) -> Level? {
   claim if result is some(deeper) { deeper.ticks == level.ticks and follows(deeper, level) }
-  claim if result is none { has_only_glued_passing_notes(level) }
+  claim if result is none { has_only_glued_passing_notes(level) and is_skeleton(level) }
 
   loosest = try loosest_grip(level)
   stays = List.filled_by(level.stamps.size, at => {
@@ -38,6 +39,7 @@ spec fn follows(deeper: Level, level: Level) -> Bool {
     and passing_notes_leave_first(deeper, level)
     and loosest_notes_leave_first(deeper, level)
     and glue_holds(deeper, level)
+    and main_notes_stay(deeper, level)
 }
 
 spec fn is_subset(deeper: Level, level: Level) -> Bool {
@@ -57,11 +59,11 @@ spec fn passing_notes_leave_first(deeper: Level, level: Level) -> Bool {
   }
 }
 
-// Whatever stayed, and could have been lifted, had more grip than everything that left.
+// Whatever stayed, and wasn't anchored, had more grip than everything that left.
 spec fn loosest_notes_leave_first(deeper: Level, level: Level) -> Bool {
   every i, left in level.stamps {
     every j, stayed in level.stamps {
-      if not deeper.has(left.id) and deeper.has(stayed.id) and can_lift(level, j) {
+      if not deeper.has(left.id) and deeper.has(stayed.id) and not is_anchored(level, j) {
         grip_of(level, i) < grip_of(level, j)
       }
     }
@@ -72,6 +74,16 @@ spec fn glue_holds(deeper: Level, level: Level) -> Bool {
   every stamp in level.stamps {
     if stamp.note.is_glued { deeper.has(stamp.id) }
   }
+}
+
+spec fn main_notes_stay(deeper: Level, level: Level) -> Bool {
+  every at, stamp in level.stamps {
+    if is_main(level, at) and not is_passing(level, at) { deeper.has(stamp.id) }
+  }
+}
+
+spec fn is_skeleton(level: Level) -> Bool {
+  every at, stamp in level.stamps { stamp.note.is_glued or is_main(level, at) }
 }
 
 spec fn has_only_glued_passing_notes(level: Level) -> Bool {
