@@ -77,6 +77,10 @@ pub fn loosest_grip(level: Level) -> Int? {
     }
   }
 
+  claim if result is some(loosest) {
+    any at in 0..level.stamps.size { can_lift(level, at) and grip_of(level, at) == loosest }
+  }
+
   var loosest: Int? = none
   for at in 0..level.stamps.size {
     if not can_lift(level, at) { continue }

@@ -72,6 +72,7 @@ pub fn Level.stamp_at(self, tick: Int) -> Stamp? {
 pub fn Level.keeping(self, stays: [Bool]) -> Level {
   require stays.size == @stamps.size and stays.has(true)
   claim result.ticks == @ticks and result.bars == @bars
+  claim result.stamps.size == stays.count(it => it)
   claim every i, stamp in @stamps { result.has(stamp.id) == stays[i] }
   claim every stamp in result.stamps {
     any earlier in @stamps { stamp.extends(earlier) }
@@ -104,7 +105,7 @@ spec fn divides_gap(before: Stamp, border: Int, after: Stamp) -> Bool {
 
 fn pick(stamps: [Stamp], stays: [Bool]) -> List<Stamp> {
   proved require stays.size == stamps.size and are_in_order(stamps)
-  claim are_in_order(result)
+  claim are_in_order(result) and result.size == stays.count(it => it)
   claim every i, stamp in stamps {
     if stays[i] { result.has(stamp) }
   }

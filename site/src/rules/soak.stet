@@ -1,6 +1,6 @@
 // Soaks a tune down to its skeleton. The rules that the page promises are claimed here.
 import ../music/tune { Tune }
-import ./grip { can_lift, grip_of, is_anchored, is_main, loosest_grip }
+import ./grip { can_lift, grip_of, is_anchored, is_main, leader_of, loosest_grip }
 import ./level { Level, fills, shares_out_gaps }
 import ./passing { connected_by, is_passing }
 
@@ -11,9 +11,13 @@ pub fn soak(tune: Tune) -> List<Level> {
   claim every depth in 1..result.size { follows(result[depth], result[depth - 1]) }
   claim has_only_glued_passing_notes(result[result.size - 1])
   claim is_skeleton(result[result.size - 1])
+  claim terminates
+  claim never panics
 
   var levels: List<Level> = [Level.dry(tune)]
   loop {
+    decreases levels[levels.size - 1].stamps.size
+
     deeper = wash(levels[levels.size - 1]) else return levels
     levels.push(deeper)
   }
@@ -29,15 +33,20 @@ fn wash(level: Level) -> Level? {
     grip_of(level, at) > loosest or not can_lift(level, at)
   })
 
+  // Something stays, since the first note never passes, and its main note is glued or no looser.
+  prove stays[leader_of(level, 0)]
+
   level.keeping(stays)
 }
 
 spec fn follows(deeper: Level, level: Level) -> Bool {
   is_subset(deeper, level)
+    and 0 < deeper.stamps.size < level.stamps.size
     and deeper.bars == level.bars
     and shares_out_gaps(deeper.stamps, level.stamps)
     and passing_notes_leave_first(deeper, level)
     and loosest_notes_leave_first(deeper, level)
+    and only_the_loosest_leave(deeper, level)
     and glue_holds(deeper, level)
     and main_notes_stay(deeper, level)
 }
@@ -65,6 +74,17 @@ spec fn loosest_notes_leave_first(deeper: Level, level: Level) -> Bool {
     every j, stayed in level.stamps {
       if not deeper.has(left.id) and deeper.has(stayed.id) and not is_anchored(level, j) {
         grip_of(level, i) < grip_of(level, j)
+      }
+    }
+  }
+}
+
+// Everything that left had the same grip, so one rise never does the work of two.
+spec fn only_the_loosest_leave(deeper: Level, level: Level) -> Bool {
+  every i, one in level.stamps {
+    every j, other in level.stamps {
+      if not deeper.has(one.id) and not deeper.has(other.id) {
+        grip_of(level, i) == grip_of(level, j)
       }
     }
   }
