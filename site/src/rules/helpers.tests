@@ -1,7 +1,47 @@
+import random
+import ../music/chord { Chord, Quality }
+import ../music/pitch { Letter, Name, Pitch }
+import ../music/rhythm { Bars, Length, Meter }
+import ../music/tune { Note, Tune }
 import ./level { Level }
 
 // Shows each stamp's name and its length in ticks.
 pub fn sketch(level: Level) -> Text {
   names = level.stamps.map(stamp => "{stamp.note.pitch?.name.label() else "r"}{stamp.ticks()}")
   names.join(" ")
+}
+
+// Random pitches would rarely move by step, so a generated melody wanders by small moves.
+pub type Distance = Int where -2 <= it <= 3
+pub data Move { distance: Distance, length: Length, is_glued: Bool, chord: Chord? }
+
+pub fn wander(moves: [Move], bars: Bars) -> Tune {
+  var tune = Tune { bars }, degree = 14
+  for move in moves {
+    degree = (degree + move.distance).floor_mod(28)
+    pitch = Pitch { name: Name { letter: Letter.all[degree % 7] }, octave: 3 + degree / 7 }
+    if move.chord is some(chord) { tune.chords[tune.ticks()] = chord }
+    sound = if move.distance == 3 { none } else { some(pitch) }
+    tune.notes.push(Note { pitch: sound, length: move.length, is_glued: move.is_glued })
+  }
+
+  tune
+}
+
+// A generated list has glue or a new chord on most notes, which leaves little to compare. This tune
+// is more like a real one, with several notes to a chord and hardly any glue.
+pub fn improvise(seed: Int) -> Tune {
+  var dice = random.new(seed), moves = List<Move>()
+  for _ in 0..16 {
+    root = Name { letter: Letter.all[dice.below(7)] }
+    chord = Chord { root, quality: Quality.all[dice.below(6)] }
+    moves.push(Move {
+      distance: dice.below(6) - 2,
+      length: Length.all[min(dice.below(8), dice.below(8))],
+      is_glued: dice.below(12) == 0,
+      chord: if dice.below(6) == 0 { some(chord) } else { none },
+    })
+  }
+
+  wander(moves, Bars { meter: Meter.all[dice.below(4)], pickup: Length.all.get(dice.below(16)) })
 }

@@ -1,10 +1,7 @@
-import ../music/chord { Chord }
 import ../music/notation { written }
-import ../music/pitch { Letter, Name, Pitch }
-import ../music/rhythm { Bars, Length }
+import ../music/rhythm { Bars }
 import ../music/samples
-import ../music/tune { Note }
-import ./helpers { sketch }
+import ./helpers { Move, sketch, wander }
 
 fn sketches(text: Str) -> List<Text> { soak(written(text)).map(sketch) }
 
@@ -34,23 +31,6 @@ test "rests close up, unless they're glued or fill a bar" {
 
 expect sketches("4/4") == [""]
 expect sketches("4/4 C4:16") == ["C1"]
-
-// Random pitches would rarely move by step, so a generated melody wanders by small moves.
-type Distance = Int where -2 <= it <= 3
-data Move { distance: Distance, length: Length, is_glued: Bool, chord: Chord? }
-
-fn wander(moves: [Move], bars: Bars) -> Tune {
-  var tune = Tune { bars }, degree = 14
-  for move in moves {
-    degree = (degree + move.distance).floor_mod(28)
-    pitch = Pitch { name: Name { letter: Letter.all[degree % 7] }, octave: 3 + degree / 7 }
-    if move.chord is some(chord) { tune.chords[tune.ticks()] = chord }
-    sound = if move.distance == 3 { none } else { some(pitch) }
-    tune.notes.push(Note { pitch: sound, length: move.length, is_glued: move.is_glued })
-  }
-
-  tune
-}
 
 test "every rise takes something and leaves something" (moves: List<Move>, bars: Bars) {
   levels = soak(wander(moves, bars))

@@ -1,7 +1,7 @@
 // Puts the judgment of one stamp into words.
 import ../music/rhythm { Length, Place }
 import ./figure { Figure, figure_of, served_by }
-import ./grip { grip_of }
+import ./grip { grip_of, leader_of }
 import ./level { Level, Stamp }
 import ./passing { is_passing }
 import ./strength { clashes, strength_of }
@@ -24,13 +24,11 @@ pub fn verdict_on(levels: [Level], depth: Int, id: Int) -> Verdict? {
   last_stuck = try levels.find_last_where(level => level.has(id))
   level = levels[min(depth, last_stuck)]
   at = try level.stamps.find_where(stamp => stamp.id == id)
-  served = served_by(level, at).map(other => level.stamps[other])
-  figure = figure_of(level, at)
   Verdict {
     stamp: level.stamps[at],
-    figure,
-    served: served.map(stamp => stamp.id),
-    story: story(figure, level.stamps[at], served.map(name_of)),
+    figure: figure_of(level, at),
+    served: served_by(level, at).map(other => level.stamps[other].id),
+    story: story(level, at),
     fate: fate(levels, depth, last_stuck, levels[0].stamps[id]),
     reasons: reasons(level, at),
     grip: grip_of(level, at),
@@ -39,9 +37,16 @@ pub fn verdict_on(levels: [Level], depth: Int, id: Int) -> Verdict? {
 
 fn name_of(stamp: Stamp) -> Text { stamp.note.pitch?.label() else "a rest" }
 
-fn story(figure: Figure, stamp: Stamp, served: [Text]) -> Text {
+fn story(level: Level, at: Size) -> Text {
+  require at < level.stamps.size
+  claim if figure_of(level, at) is :outsider | :chord_note | :lesser {
+    result.ends_with(advantage_over(level, at))
+  }
+
+  stamp = level.stamps[at]
+  served = served_by(level, at).map(other => name_of(level.stamps[other]))
   chord = "the {stamp.chord?.label() else ""} chord"
-  match figure {
+  match figure_of(level, at) {
     :rest => "It's only a breath, so it has hardly any glue."
     :passing => "It merely fills in the steps from {served[0]} to {served[1]}."
     :neighbor => "It steps away from {served[0]} and comes straight back."
@@ -50,13 +55,36 @@ fn story(figure: Figure, stamp: Stamp, served: [Text]) -> Text {
     :appoggiatura => "It leans against {chord} on an accent, and then settles on {served[0]}."
     :incomplete_neighbor => "It slips into {served[0]} from a step outside {chord}."
     :escape => "It steps out of {chord} from {served[0]}, and doesn't step back in."
-    :outsider => "It isn't part of {chord}, and {served[0]} holds on more firmly here."
+    :outsider => "It isn't part of {chord}, and {served[0]} {advantage_over(level, at)}"
     :repeat => "It only says {served[0]} again."
-    :chord_note => "It belongs to {chord}, but {served[0]} holds on more firmly here."
-    :lesser => "It gives way to {served[0]}, which holds on more firmly here."
+    :chord_note => "It belongs to {chord}, but {served[0]} {advantage_over(level, at)}"
+    :lesser => "It gives way to {served[0]}, which {advantage_over(level, at)}"
     :main if stamp.note.is_glued => "You chose it to stand for this part of the tune."
     :main => "Nothing else in its bar and chord is stuck more firmly."
   }
+}
+
+// Ends a sentence that says why the region's main note was preferred to this one.
+fn advantage_over(level: Level, at: Size) -> Text {
+  require at < level.stamps.size
+  proved require level.stamps[at].note.pitch is not none and leader_of(level, at) != at
+
+  spec winner = leader_of(level, at)
+  claim match result {
+    "holds on more firmly here." => grip_of(level, winner) > grip_of(level, at)
+    "holds on just as firmly and comes first." =>
+      grip_of(level, winner) == grip_of(level, at) and winner < at
+    "has your glue." => level.stamps[winner].note.is_glued and not level.stamps[at].note.is_glued
+    else => false
+  }
+
+  leader = leader_of(level, at)
+  if grip_of(level, leader) > grip_of(level, at) { return "holds on more firmly here." }
+  if level.stamps[leader].note.is_glued != level.stamps[at].note.is_glued {
+    return "has your glue."
+  }
+
+  "holds on just as firmly and comes first."
 }
 
 fn fate(levels: [Level], depth: Int, last_stuck: Int, written: Stamp) -> Text {

@@ -1,4 +1,5 @@
 import ../music/notation { written }
+import ./helpers { improvise }
 import ./soak { soak }
 
 const tune = written("4/4 (C) C4:8 D4:8 E4:4 G4:4 r:4 | F4:4 E4:2.")
@@ -37,4 +38,50 @@ expect told(0, 7) == []
 test "a rise is summed up by the figures that it lifted" {
   levels = soak(tune)
   expect lifted_between(levels[0], levels[3]) == "1 passing note, 1 rest and 1 appoggiatura"
+}
+
+fn dry_story(text: Str, id: Int) -> Text? { verdict_on(soak(written(text)), 0, id)?.story }
+
+test "a note that loses a tie is told that it was one" {
+  expect dry_story("4/4 (C) C4:4 E4:4 G4:2 C5:1", 2)
+    == "It belongs to the C chord, but C4 holds on just as firmly and comes first."
+  expect dry_story("4/4 C4:4 E4:4 G4:2 C5:1", 2)
+    == "It gives way to C4, which holds on just as firmly and comes first."
+  expect dry_story("4/4 (C) D4:4 F4:4 A4:2 D5:1", 2)
+    == "It isn't part of the C chord, and D4 holds on just as firmly and comes first."
+}
+
+test "a note that loses only to glue is told so" {
+  expect dry_story("4/4 (C) C4:4 E4:4! G4:2 C5:1", 0)
+    == "It belongs to the C chord, but E4 has your glue."
+  expect dry_story("4/4 C4:4 E4:4 G4:2! C5:1", 0) == "It gives way to G4, which has your glue."
+  expect dry_story("4/4 C4:4! E4:4 G4:2! C5:1", 2)
+    == "It gives way to C4, which holds on just as firmly and comes first."
+}
+
+test "a sentence that compares two notes agrees with the grips on their two verdicts" {
+  var compared = Set<Text>()
+  for seed in 0..100 {
+    levels = soak(improvise(seed))
+    for depth, level in levels {
+      for stamp in level.stamps {
+        own = verdict_on(levels, depth, stamp.id) else panic("a stuck stamp has a verdict")
+        if own.figure is not (:outsider | :chord_note | :lesser) { continue }
+        rival = verdict_on(levels, depth, own.served[0]) else panic("its rival has one too")
+        expect own.story.contains("more firmly") == (rival.grip > own.grip)
+        if own.story.contains("more firmly") {
+          compared.add("firmer")
+        } else if own.story.contains("just as firmly and comes first") {
+          expect rival.grip == own.grip and rival.stamp.id < stamp.id
+          compared.add("earlier")
+        } else {
+          expect own.story.contains("has your glue")
+          expect rival.stamp.note.is_glued and not stamp.note.is_glued
+          compared.add("glued")
+        }
+      }
+    }
+  }
+
+  expect compared.size == 3
 }
