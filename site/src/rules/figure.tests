@@ -17,3 +17,7 @@ expect second("(C) C4:4 G4:4 | E4:2") == :chord_note
 expect second("(C) B3:8 C4:8 B3:8 G4:8") == :chord_note
 expect second("C4:4 A4:4 | E4:2") == :lesser
 expect second("(C) D4:4 C4:4 | E4:2") == :main
+
+// Nothing can hang on from a chord that wasn't there, or step out of one from outside it.
+expect second("C5:2 | (G) C5:4 B4:4") == :appoggiatura
+expect second("(C) A4:4 B4:4 | E5:2") == :outsider

@@ -21,6 +21,24 @@ pub data Verdict {
 
 // A stuck stamp is judged as it is at `depth`, and a floating one as it was just before it left.
 pub fn verdict_on(levels: [Level], depth: Int, id: Int) -> Verdict? {
+  claim every judged, level in levels {
+    every at, stamp in level.stamps {
+      if stamp.id == id
+          and (judged == depth or (judged < depth and is_gone_after(levels, judged, id))) {
+        result is some(verdict)
+          and verdict.stamp == stamp
+          and verdict.figure == figure_of(level, at)
+          and verdict.story == story(level, at)
+          and verdict.grip == grip_of(level, at)
+      }
+    }
+  }
+
+  claim if result is some(verdict) {
+    not verdict.served.has(verdict.stamp.id)
+      and verdict.reasons.sum(reason => reason.points) == verdict.grip
+  }
+
   last_stuck = try levels.find_last_where(level => level.has(id))
   level = levels[min(depth, last_stuck)]
   at = try level.stamps.find_where(stamp => stamp.id == id)
@@ -33,6 +51,10 @@ pub fn verdict_on(levels: [Level], depth: Int, id: Int) -> Verdict? {
     reasons: reasons(level, at),
     grip: grip_of(level, at),
   }
+}
+
+spec fn is_gone_after(levels: [Level], depth: Size, id: Int) -> Bool {
+  every deeper in depth + 1..levels.size { not levels[deeper].has(id) }
 }
 
 fn name_of(stamp: Stamp) -> Text { stamp.note.pitch?.label() else "a rest" }

@@ -42,6 +42,52 @@ test "a rise is summed up by the figures that it lifted" {
 
 fn dry_story(text: Str, id: Int) -> Text? { verdict_on(soak(written(text)), 0, id)?.story }
 
+test "each figure's story names the notes that it serves" {
+  (notes, served, expected) = each(
+    ("(C) C4:4 r:4 | E4:2", "", "It's only a breath, so it has hardly any glue."),
+    ("(C) G4:4 A4:8 B4:8 | C5:2", "0 3", "It merely fills in the steps from G4 to C5."),
+    ("(C) C4:4 D4:4 | C4:2", "0 2", "It steps away from C4 and comes straight back."),
+    (
+      "(C) C5:2 | (G) C5:4 B4:4",
+      "2",
+      "It hangs on from the chord before, and then gives way to B4.",
+    ),
+    (
+      "(G) D4:4. C4:8 | (C) C4:2",
+      "2",
+      "It sounds the coming C4 early, while the G chord is still playing.",
+    ),
+    (
+      "(C) C4:2 | F4:4 E4:4",
+      "2",
+      "It leans against the C chord on an accent, and then settles on E4.",
+    ),
+    ("(C) C4:4 F4:4 | E4:2", "2", "It slips into E4 from a step outside the C chord."),
+    (
+      "(G) D4:4 E4:4 | (C) C4:2",
+      "0",
+      "It steps out of the G chord from D4, and doesn't step back in.",
+    ),
+    (
+      "(C) C4:8 A4:16 E4:16 G4:4",
+      "3",
+      "It isn't part of the C chord, and G4 holds on more firmly here.",
+    ),
+    ("(C) C4:8 C4:8 E4:4", "0", "It only says C4 again."),
+    (
+      "(C) C4:8 G4:16 E4:16 C5:4",
+      "3",
+      "It belongs to the C chord, but C5 holds on more firmly here.",
+    ),
+    ("C4:8 G4:16 E4:16 C5:4", "3", "It gives way to C5, which holds on more firmly here."),
+    ("(C) D4:4 C4:4 | E4:2", "", "Nothing else in its bar and chord is stuck more firmly."),
+    ("(C) C4:4 A4:4! | E4:2", "", "You chose it to stand for this part of the tune."),
+  )
+  verdict = verdict_on(soak(written("2/4 {notes}")), 0, 1) else panic("it has a second note")
+  expect verdict.story == expected
+  expect verdict.served.map(id => "{id}").join(" ") == served
+}
+
 test "a note that loses a tie is told that it was one" {
   expect dry_story("4/4 (C) C4:4 E4:4 G4:2 C5:1", 2)
     == "It belongs to the C chord, but C4 holds on just as firmly and comes first."
