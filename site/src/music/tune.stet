@@ -55,3 +55,8 @@ pub fn Tune.region_at(self, tick: Int) -> Int {
 pub spec fn Tune.is_cut_at(self, tick: Int) -> Bool {
   @bars.place_at(tick) == :downbeat or @chords.has(tick)
 }
+
+pub proof fn regions_are_in_order(tune: Tune, earlier: Int, later: Int) {
+  require 0 <= earlier <= later <= Int.max_value()
+  claim tune.region_at(earlier) <= tune.region_at(later)
+}

@@ -1,7 +1,7 @@
 // What's left of a tune at one depth of water.
 import ../music/chord { Chord }
 import ../music/rhythm { Bars }
-import ../music/tune { Note, Tune }
+import ../music/tune { Note, Tune, regions_are_in_order }
 
 // A note on the envelope. Its id is its position in the written tune. Its chord and its region are
 // those where it was written, and only its start and end change from level to level.
@@ -36,7 +36,13 @@ pub spec fn are_in_order(stamps: [Stamp]) -> Bool {
   every j, later in stamps {
     0 <= later.start < later.end
       and every i in 0..j { stamps[i].id < later.id and stamps[i].end <= later.start }
+      and every i in 0..j { stamps[i].region <= later.region }
   }
+}
+
+// Whether no note has reached back past the bar line or the chord change that begins its region.
+pub spec fn no_note_comes_early(level: Level) -> Bool {
+  every stamp in level.stamps { stamp.region <= stamp.start }
 }
 
 // The tune as it was written.
@@ -46,7 +52,7 @@ pub fn Level.dry(tune: Tune) -> Level {
     stamp.id == i and stamp.note == tune.notes[i] and stamp.ticks() == tune.notes[i].length.ticks
   }
 
-  claim result.bars == tune.bars
+  claim result.bars == tune.bars and no_note_comes_early(result)
   claim every stamp in result.stamps {
     stamp.chord == tune.chord_at(stamp.start) and stamp.region == tune.region_at(stamp.start)
   }
@@ -55,6 +61,10 @@ pub fn Level.dry(tune: Tune) -> Level {
   for id, note in tune.notes {
     end = start + note.length.ticks
     (chord, region) = (tune.chord_at(start), tune.region_at(start))
+    prove every earlier in stamps { earlier.region <= region } by {
+      regions_are_in_order(tune, earlier.start, start)
+    }
+
     stamps.push(Stamp { id, note, chord, region, start, end })
     start = end
   }
@@ -79,6 +89,9 @@ pub fn Level.keeping(self, stays: [Bool]) -> Level {
   }
 
   claim shares_out_gaps(result.stamps, @stamps)
+
+  spec keeps_first_region = any i, stamp in @stamps { stays[i] and stamp.region <= 0 }
+  claim if no_note_comes_early(self) and keeps_first_region { no_note_comes_early(result) }
 
   Level { stamps: lengthen(pick(@stamps, stays), @ticks), ticks: @ticks, bars: @bars }
 }

@@ -66,3 +66,18 @@ pub proof fn textbook_cases_pass(level: Level, at: Size) {
     is_passing(level, at)
   }
 }
+
+// However steps are judged, a note that passes lies between its neighbors in pitch. Unless it
+// clashes, it's also no stronger than either.
+pub proof fn only_go_betweens_pass(level: Level, at: Size) {
+  require is_passing(level, at)
+
+  spec stamps = level.stamps
+  spec own = strength_of(level, at).total()
+  claim stamps[at - 1].note.pitch is some(from)
+    and stamps[at].note.pitch is some(pitch)
+    and stamps[at + 1].note.pitch is some(to)
+    and (from.midi() < pitch.midi() < to.midi() or to.midi() < pitch.midi() < from.midi())
+  claim clashes(stamps[at])
+    or (own <= strength_of(level, at - 1).total() and own <= strength_of(level, at + 1).total())
+}

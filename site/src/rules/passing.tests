@@ -40,3 +40,9 @@ test "turning back, leaping, resting and a slow even scale aren't passing" {
   notes = each("C4:4 D4:4 C4:2", "C4:4 D4:4 G4:2", "C4:8 r:8 D4:4 E4:2", "C4:1 D4:1 E4:1")
   expect passages("4/4 {notes}") == []
 }
+
+test "a tie passes if the note shares its region on either side, and not if it's alone" {
+  expect passages("2/4 r:8 C4:8 D4:16 (C) E4:8.") == ["C D E"]
+  expect passages("4/4 r:2 C4:2 | D4:4 E4:2.") == ["C D E"]
+  expect passages("4/4 r:2 C4:2 | D4:4 (C) E4:2.") == []
+}
