@@ -15,6 +15,11 @@ test "what's written reads back" (tune: Tune, changes: List<(u8, Chord)>) {
   expect parse(write(original)) == expected
 }
 
+test "each chord is written once, before the note that it begins under" {
+  text = "3/4 tempo=80 pickup=4 Bb4:4 (C) F#5:4. D5:8! r:4 (Bbm7) (C+8) B4:2. (G7+4)"
+  expect write(written(text)) == text
+}
+
 test "a mistake anywhere refuses the whole tune" {
   mistake = each("H4:4", "C9:4", "C4:3", "C4", "(Cx)", "(C+-1)", "(C", "tempo=0", "pickup=", "é4:4")
   expect parse("4/4 C4:4 {mistake}") is none

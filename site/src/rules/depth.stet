@@ -4,6 +4,8 @@ import ./level { Level }
 // the depth in `levels` that disturbs the fewest stamps of `before`, apart from the one that was
 // glued or unglued.
 pub fn matching_depth(levels: [Level], before: Level, depth_before: Int, changed_id: Int) -> Int {
+  claim 0 <= result < levels.size
+
   others = levels[0].stamps.map(stamp => stamp.id).filter(id => id != changed_id)
   depths = List.filled_by(levels.size, depth => depth)
   best = depths.min_by(depth => {

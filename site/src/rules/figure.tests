@@ -21,3 +21,11 @@ expect second("(C) D4:4 C4:4 | E4:2") == :main
 // Nothing can hang on from a chord that wasn't there, or step out of one from outside it.
 expect second("C5:2 | (G) C5:4 B4:4") == :appoggiatura
 expect second("(C) A4:4 B4:4 | E5:2") == :outsider
+
+// A neighbor note is weaker than one of the notes beside it, and either will do.
+expect second("(Cmaj7) C4:4 B3:8 C4:16 G4:16") == :neighbor
+expect second("pickup=4. C4:8 D4:8 C4:8") == :neighbor
+expect second("pickup=4. C4:8 D4:16 C4:16 G4:8") == :lesser
+
+// A note that's no more accented than its resolution doesn't lean on it.
+expect second("(C) C4:8 F4:4 E4:8") == :incomplete_neighbor

@@ -46,3 +46,7 @@ test "a tie passes if the note shares its region on either side, and not if it's
   expect passages("4/4 r:2 C4:2 | D4:4 E4:2.") == ["C D E"]
   expect passages("4/4 r:2 C4:2 | D4:4 (C) E4:2.") == []
 }
+
+test "a note that's stronger than either of its neighbors doesn't pass" {
+  expect passages(each("4/4 C4:2 D4:4 E4:8 C4:8", "4/4 r:4 C4:4 D4:2 | E4:1")) == []
+}
