@@ -75,6 +75,9 @@ pub fn Level.dry(tune: Tune) -> Level {
 pub fn Level.has(self, id: Int) -> Bool { @stamps.any(stamp => stamp.id == id) }
 
 pub fn Level.stamp_at(self, tick: Int) -> Stamp? {
+  claim (result is not none) == (0 <= tick < @ticks)
+  claim every stamp in @stamps { (result == stamp) == (stamp.start <= tick < stamp.end) }
+
   @stamps.first_where(stamp => stamp.start <= tick < stamp.end)
 }
 
