@@ -1,5 +1,5 @@
 import test_tabs { css, open_tab }
-import ./helpers { SilentSpeaker, click_each, stuck }
+import ./helpers { SilentSpeaker, click_each, open_own_tune, stuck }
 import ./sound/speaker { Speaker }
 
 with test_tabs, Speaker = SilentSpeaker {}
@@ -18,6 +18,15 @@ test "changes to a tune from a link survive a reload" {
   click_each(tab, ["Edit the tune", "E4"])
   tab.reload()
   expect stuck(tab) == "C1 D1 E1"
+}
+
+test "a link never replaces the tune that was open" {
+  tab = open_own_tune()
+  click_each(tab, ["C4", "D4"])
+  tab.visit("/#4/4_G4:2_end")
+  expect stuck(tab) == "G2" and not tab.is_visible("The tune in this link can't be read.")
+  tab.type("Envelope", "Your own tune")
+  expect stuck(tab) == "C1 D1"
 }
 
 test "a second link can be undone" {

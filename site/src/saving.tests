@@ -1,5 +1,5 @@
 import test_tabs { css, open_tab, wait }
-import ./helpers { SilentSpeaker }
+import ./helpers { SilentSpeaker, click_each }
 import ./sound/speaker { Speaker }
 
 with test_tabs, Speaker = SilentSpeaker {}
@@ -32,6 +32,13 @@ test "glue and tempo stay with their envelope, through a reload" {
   expect tab.is_visible("Stamp 26, C4, glued") and tab.is_visible("♩ = 70")
 }
 
+test "a change of tempo alone is kept" {
+  tab = open_tab("/")
+  tab.type("Tempo", "70")
+  tab.reload()
+  expect tab.is_visible("♩ = 70")
+}
+
 test "two tabs keep each other's glue" {
   (first, second) = (open_tab("/"), open_tab("/"))
   first.click("Stamp 2, D4")
@@ -41,6 +48,25 @@ test "two tabs keep each other's glue" {
   second.click("Glue it down")
   wait(1s)
   expect first.texts(css(".glued b")) == ["D", "F"]
+}
+
+test "Undo can't erase what another tab has written" {
+  (first, second) = (open_tab("/"), open_tab("/"))
+  click_each(first, ["Edit the tune", "Remove"])
+  wait(1s)
+  expect not first.is_disabled("Undo")
+  click_each(second, ["Edit the tune", "Remove"])
+  wait(1s)
+  expect first.count(css(".stamp")) == 24 and first.is_disabled("Undo")
+}
+
+test "a change to another envelope, in another tab, doesn't drain the water" {
+  (first, second) = (open_tab("/"), open_tab("/"))
+  first.type("Water level", "2")
+  second.type("Envelope", "Greensleeves")
+  second.type("Tempo", "70")
+  wait(1s)
+  expect first.value("Water level") == "2"
 }
 
 test "a saved tune that can't be read gives way to the original" {

@@ -1,5 +1,5 @@
 import test_tabs { css, open_tab, wait }
-import ./helpers { SilentSpeaker }
+import ./helpers { SilentSpeaker, click_each, open_own_tune }
 import ./sound/score { Voice }
 import ./sound/speaker { Speaker }
 
@@ -47,6 +47,10 @@ test "raising the water in the middle of a note leaves no hole, and keeps the be
   tab.type("Water level", "5")
   listen(1500ms)
   expect heard(:melody)[2..] == ["60 at 0.75 for 1.25", "67 at 2.00 for 2.00"]
+
+  // Each note damps the one before, so that the melody never has two at once.
+  melody = Speaker.play.calls.filter(call => call.args.tone.voice == :melody)
+  expect Speaker.damp.calls.map(call => call.args.at) == melody.map(call => call.args.start)
 }
 
 test "the switches mute the chords and echo the floating notes" {
@@ -77,6 +81,17 @@ test "a tapped stamp sounds its note" {
   tab = open_tab("/")
   tab.click("Stamp 6, G♯4")
   expect heard(:melody) == ["68 at 0.00 for 0.58"]
+}
+
+test "notes and chords sound as they're written, unless the tune is playing" {
+  tab = open_own_tune()
+  click_each(tab, ["C4", "Higher", "Add a chord at bar 1, beat 1", "Root A", "Done"])
+  expect Speaker.play.calls.map(call => call.args.tone.midi) == [60, 61, 45, 57, 61, 52]
+  expect Speaker.damp.calls.size == 2
+  tab.click("Play")
+  played = Speaker.play.calls.size
+  click_each(tab, ["G4", "Higher", "Add a chord at bar 1, beat 2", "Root D", "Done"])
+  expect Speaker.play.calls.size == played
 }
 
 test "a chord that has washed out isn't played" {

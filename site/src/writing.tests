@@ -51,6 +51,14 @@ test "Clear stops the music, and can be undone and redone" {
   expect tab.count(css(".stamp")) == 26
 }
 
+test "Undo takes off glue as a step of its own, and forgets a tapped stamp that has gone" {
+  tab = open_own_tune()
+  click_each(tab, ["C4", "G4", "Soak it", "Stamp 2, G4", "Glue it down", "Edit the tune", "Undo"])
+  expect stuck(tab) == "C1 G1" and tab.count(css(".glued")) == 0
+  click_each(tab, ["Stamp 2, G4", "Undo", "Higher"])
+  expect stuck(tab) == "C♯1"
+}
+
 test "Undo never brings in another envelope's tune" {
   tab = open_tab("/")
   click_each(tab, ["Edit the tune", "Remove"])

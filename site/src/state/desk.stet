@@ -25,6 +25,10 @@ pub live washed_tune = without_washed_chords(@tune, @level)
 pub live verdict = if @selected is some(id) { verdict_on(@levels, @depth, id) } else { none }
 pub live is_original = @tune == Tune { ..@choice.original(), tempo: @tune.tempo }
 
+// The views index by these, so no event may leave them pointing past the end.
+tested claim 0 <= @depth <= @deepest
+tested claim if @selected is some(id) { id < @tune.notes.size }
+
 pub fn open(wanted: Choice) {
   @choice = wanted
   drawer.remember(wanted)
