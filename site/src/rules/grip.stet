@@ -22,7 +22,6 @@ pub fn leader_of(level: Level, at: Size) -> Size {
 
   var leader = at, best = (false, -1)
   for other, stamp in level.stamps {
-    invariant leader < level.stamps.size and level.stamps[leader].region == level.stamps[at].region
     invariant (best == (false, -1) and other <= at)
       or (leader < other and best == (is_glued_note(level.stamps[leader]), grip_of(level, leader)))
     invariant every seen in 0..other {
