@@ -59,3 +59,13 @@ pub proof fn a_clash_is_weaker(level: Level, outside: Size, inside: Size) {
     strength_of(level, outside).total() < strength_of(level, inside).total()
   }
 }
+
+// However the points are tuned, rests after the last note make no note stronger or weaker.
+pub proof fn final_rests_change_nothing(level: Level, with_rests: Level, at: Size) {
+  require at < level.stamps.size <= with_rests.stamps.size and with_rests.bars == level.bars
+  require every i, stamp in with_rests.stamps {
+    if i < level.stamps.size { stamp == level.stamps[i] } else { stamp.note.pitch is none }
+  }
+
+  claim strength_of(with_rests, at) == strength_of(level, at)
+}
