@@ -33,6 +33,11 @@ pub fn clashes(stamp: Stamp) -> Bool {
   stamp.chord is some(chord) and stamp.note.pitch is some(pitch) and not chord.has(pitch)
 }
 
+// Whether this is the last note that's heard, whatever rests come after it.
+fn ends_tune(level: Level, at: Size) -> Bool {
+  level.stamps.find_last_where(stamp => stamp.note.pitch is not none) == at
+}
+
 // A note is judged as it stands in this level, so one that has covered a gap has grown stronger.
 pub fn strength_of(level: Level, at: Size) -> Strength {
   require at < level.stamps.size
@@ -42,7 +47,7 @@ pub fn strength_of(level: Level, at: Size) -> Strength {
     length: length_points(stamp.ticks()),
     place: place_points(level.bars.place_at(stamp.start)),
     chord: if clashes(stamp) { 0 } else { chord_points },
-    ending: if at == level.stamps.size - 1 { ending_points } else { 0 },
+    ending: if ends_tune(level, at) { ending_points } else { 0 },
   }
 }
 
@@ -54,7 +59,8 @@ pub proof fn longer_is_no_weaker(shorter: Int, longer: Int) {
 
 // Only ending the tune can make a note that clashes as strong as one that doesn't.
 pub proof fn a_clash_is_weaker(level: Level, outside: Size, inside: Size) {
-  require outside < level.stamps.size - 1 and inside < level.stamps.size
+  require outside < level.stamps.size and inside < level.stamps.size
+  require any later in outside + 1..level.stamps.size { level.stamps[later].note.pitch is not none }
   claim if clashes(level.stamps[outside]) and not clashes(level.stamps[inside]) {
     strength_of(level, outside).total() < strength_of(level, inside).total()
   }
