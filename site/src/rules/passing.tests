@@ -50,3 +50,7 @@ test "a tie passes if the note shares its region on either side, and not if it's
 test "a note that's stronger than either of its neighbors doesn't pass" {
   expect passages(each("4/4 C4:2 D4:4 E4:8 C4:8", "4/4 r:4 C4:4 D4:2 | E4:1")) == []
 }
+
+test "a long note on the downbeat doesn't merely pass between two weaker clashes" {
+  expect passages("4/4 pickup=16 (C) A4:16 | B4:2. C#5:16 G4:8.") == []
+}
