@@ -81,3 +81,11 @@ pub proof fn only_go_betweens_pass(level: Level, at: Size) {
   claim clashes(stamps[at])
     or (own <= strength_of(level, at - 1).total() and own <= strength_of(level, at + 1).total())
 }
+
+// Clash or no clash, a note is never said to merely pass between two that are both weaker.
+pub proof fn passes_by_a_note_as_strong(level: Level, from: Size, at: Size, to: Size) {
+  require connects(level, from, at, to)
+
+  spec own = strength_of(level, at).total()
+  claim own <= strength_of(level, from).total() or own <= strength_of(level, to).total()
+}
