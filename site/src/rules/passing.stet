@@ -13,19 +13,20 @@ pub fn is_stepped_through(level: Level, at: Int) -> Bool {
   step_after(level, at) is some(direction) and step_after(level, at - 1) == direction
 }
 
-// A note passes if the tune steps through it in one direction, and it either clashes with its chord
-// or is weaker than the notes on both sides.
+// A note passes if the tune steps through it in one direction, and it's weaker than the notes on
+// both sides. If it clashes with its chord, one side will do, so that two can pass in a row.
 pub fn is_passing(level: Level, at: Size) -> Bool {
   claim if result {
     0 < at < level.stamps.size - 1 and is_stepped_through(level, at)
   }
 
   if not is_stepped_through(level, at) { return false }
-  if clashes(level.stamps[at]) { return true }
   own = strength_of(level, at).total()
-  beside = min(strength_of(level, at - 1).total(), strength_of(level, at + 1).total())
+  (before, after) = (strength_of(level, at - 1).total(), strength_of(level, at + 1).total())
+  if clashes(level.stamps[at]) and own < max(before, after) { return true }
 
   // A tie counts in a run of even notes, but not in a slow scale that has a bar for each.
+  beside = min(before, after)
   own < beside or (own == beside and has_company(level, at))
 }
 
@@ -88,4 +89,22 @@ pub proof fn passes_by_a_note_as_strong(level: Level, from: Size, at: Size, to: 
 
   spec own = strength_of(level, at).total()
   claim own <= strength_of(level, from).total() or own <= strength_of(level, to).total()
+
+  growth_goes_on(level, from, at, to)
+}
+
+// Once the notes of a run have begun to grow stronger, they go on doing so.
+proof fn growth_goes_on(level: Level, from: Size, at: Size, to: Size) {
+  require from < at <= to < level.stamps.size
+  require every between in from + 1..to { is_passing(level, between) }
+
+  spec own = strength_of(level, at).total()
+  spec last = strength_of(level, to).total()
+  claim if own > strength_of(level, from).total() {
+    own <= last and strength_of(level, to - 1).total() < last
+  }
+
+  decreases to
+
+  if to > from + 1 { growth_goes_on(level, from, min(at, to - 1), to - 1) }
 }
