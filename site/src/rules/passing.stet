@@ -53,7 +53,7 @@ pub spec fn connects(level: Level, from: Size, at: Size, to: Size) -> Bool {
     and every between in from + 1..to { is_passing(level, between) }
 }
 
-// However the points are tuned, these two textbook cases have to be recognized.
+// However the points are tuned, these textbook cases have to be recognized.
 pub proof fn textbook_cases_pass(level: Level, at: Size) {
   require 0 < at < level.stamps.size - 1 and is_stepped_through(level, at)
 
@@ -66,6 +66,16 @@ pub proof fn textbook_cases_pass(level: Level, at: Size) {
   claim if own < strength_of(level, at - 1).total() and own < strength_of(level, at + 1).total() {
     is_passing(level, at)
   }
+
+  // Two clashes in a row, as in G A B C over a C chord.
+  claim if clashes(stamps[at]) and not (clashes(stamps[at - 1]) and clashes(stamps[at + 1])) {
+    is_passing(level, at)
+  }
+
+  // In an even scale, a note passes unless it has its bar or its chord to itself.
+  spec is_alone = every other, stamp in stamps { other == at or stamp.region != stamps[at].region }
+  spec weaker_side = min(strength_of(level, at - 1).total(), strength_of(level, at + 1).total())
+  claim if own == weaker_side and not clashes(stamps[at]) { is_passing(level, at) != is_alone }
 }
 
 // However steps are judged, a note that passes lies between its neighbors in pitch. Unless it
