@@ -6,13 +6,19 @@ import ./level { Level, Stamp }
 pub fn without_washed_chords(tune: Tune, level: Level) -> Tune {
   claim identical(result, Tune { ..tune, chords: result.chords })
   claim every start, chord in result.chords { tune.chords.get(start) == chord }
-  claim every start, _ in tune.chords {
-    result.chords.has(start) == holds_chord(tune, Level.dry(tune).stamps, level, start)
+
+  // A note that's still stuck keeps every chord that it was written over, for as long as it lasted.
+  spec dry = Level.dry(tune).stamps
+  claim every stamp in dry {
+    every tick in stamp.start..stamp.end {
+      if level.has(stamp.id) { result.chord_at(tick) == tune.chord_at(tick) }
+    }
   }
 
-  // A note that's still stuck never loses the chord that it was written over.
-  claim every stamp in Level.dry(tune).stamps {
-    if level.has(stamp.id) { result.chord_at(stamp.start) == stamp.chord }
+  // A chord stays just as long as one of its notes does.
+  claim every start, _ in tune.chords {
+    result.chords.has(start)
+      == any stamp in dry { level.has(stamp.id) and sounds_over(tune, stamp, start) }
   }
 
   var notes_left = Map<Int, Int>()
@@ -37,9 +43,7 @@ pub fn without_washed_chords(tune: Tune, level: Level) -> Tune {
   washed
 }
 
-// Whether the chord at `start` still has one of its notes, or never had any.
-spec fn holds_chord(tune: Tune, written: [Stamp], level: Level, start: Int) -> Bool {
-  (any stamp in written {
-    tune.latest_change(stamp.start) == start and level.has(stamp.id)
-  }) or every stamp in written { tune.latest_change(stamp.start) != start }
+// Whether any part of this written stamp lies over the chord that begins at `start`.
+spec fn sounds_over(tune: Tune, stamp: Stamp, start: Int) -> Bool {
+  tune.latest_change(stamp.start) == start or stamp.start < start < stamp.end
 }
