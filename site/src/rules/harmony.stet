@@ -21,25 +21,12 @@ pub fn without_washed_chords(tune: Tune, level: Level) -> Tune {
       == any stamp in dry { level.has(stamp.id) and sounds_over(tune, stamp, start) }
   }
 
-  var notes_left = Map<Int, Int>()
-  written = Level.dry(tune).stamps
-  for at, stamp in written {
-    invariant every start, count in notes_left {
-      count >= 0
-        and (count > 0)
-          == any it in written[..at] { tune.latest_change(it.start) == start and level.has(it.id) }
-    }
+  stuck = Level.dry(tune).stamps.filter(stamp => level.has(stamp.id))
 
-    invariant every start, _ in tune.chords {
-      notes_left.has(start) == any it in written[..at] { tune.latest_change(it.start) == start }
-    }
-
-    chord_start = tune.latest_change(stamp.start) else continue
-    notes_left.get_or_insert(chord_start, 0) += if level.has(stamp.id) { 1 } else { 0 }
-  }
-
+  // Each of these runs from the start of a note's first chord to the end of that note.
+  spans = stuck.map(stamp => (tune.latest_change(stamp.start) else stamp.start, stamp.end))
   var washed = tune
-  washed.chords.retain((start, _) => notes_left.get(start) != 0)
+  washed.chords.retain((start, _) => spans.any(((from, to)) => from <= start < to))
   washed
 }
 
