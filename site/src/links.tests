@@ -42,3 +42,11 @@ test "a link that's damaged or cut short is refused" {
   expect tab.is_visible("The tune in this link can't be read.")
   expect tab.count(css(".stamp")) == 26
 }
+
+test "following a link again doesn't take off the glue that has been added since" {
+  tab = open_tab("/#4/4_C4:4_D4:4_E4:2_end")
+  click_each(tab, ["Stamp 2, D4", "Glue it down"])
+  open_tab("/#4/4_C4:4_D4:4_E4:2_end").close()
+  tab.reload()
+  expect tab.texts(css(".glued b")) == ["D"]
+}
