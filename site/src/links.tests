@@ -1,4 +1,4 @@
-import test_tabs { css, open_tab }
+import test_tabs { css, open_blank_tab, open_tab }
 import ./helpers { SilentSpeaker, click_each, open_own_tune, stuck }
 import ./sound/speaker { Speaker }
 
@@ -49,4 +49,20 @@ test "following a link again doesn't take off the glue that has been added since
   open_tab("/#4/4_C4:4_D4:4_E4:2_end").close()
   tab.reload()
   expect tab.texts(css(".glued b")) == ["D"]
+}
+
+test "no link costs someone any kind of work, unless they agree" {
+  work = each(
+    "Stamp 2, D4; Glue it down",
+    "Edit the tune; G4",
+    "Edit the tune; Longer",
+    "Edit the tune; Add a chord at bar 1, beat 1; Root A; Done",
+  )
+  link = each("/#4/4_C4:4_D4:4_end", "/#3/4_tempo=60_G4:2_end", "/#4/4_end")
+  tab = open_tab("/#4/4_C4:4_D4:4_end")
+  click_each(tab, work.split_text("; ").list())
+  saved = tab.stored(:local, "tunes")
+  reader = if each("this tab", "a new tab") == "this tab" { tab } else { open_blank_tab() }
+  reader.visit(link)
+  expect tab.stored(:local, "tunes") == saved
 }
