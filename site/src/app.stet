@@ -4,6 +4,7 @@ import widgets/tooltips
 import ./sound/speaker { Speaker }
 import ./sound/synth { Synth }
 import ./views/editor { Editor }
+import ./views/link_question { LinkQuestion }
 import ./views/rack { Rack }
 import ./state/desk
 import ./state/drawer
@@ -40,6 +41,7 @@ view Page() {
     if not desk.is_writing { <WaterControls/> }
     <SoundControls/>
     if not desk.is_writing { <div class="sheets"><VerdictCard/><Rack/></div> }
+    <LinkQuestion/>
     <tooltips.Tooltips/>
     <toasts.ToastList/>
   </main>

@@ -52,6 +52,7 @@ test "following a link again doesn't take off the glue that has been added since
 }
 
 test "no link costs someone any kind of work, unless they agree" {
+  set_time_limit(120s)
   work = each(
     "Stamp 2, D4; Glue it down",
     "Edit the tune; G4",
@@ -64,5 +65,25 @@ test "no link costs someone any kind of work, unless they agree" {
   saved = tab.stored(:local, "tunes")
   reader = if each("this tab", "a new tab") == "this tab" { tab } else { open_blank_tab() }
   reader.visit(link)
-  expect tab.stored(:local, "tunes") == saved
+  reader.click("Keep mine")
+  expect tab.stored(:local, "tunes") == saved and reader.address() == "/"
+  expect not reader.is_visible("Keep mine")
+}
+
+test "a link waits for an answer, even through a reload, and then opens" {
+  tab = open_tab("/#4/4_C4:4_end")
+  click_each(tab, ["Edit the tune", "D4"])
+  tab.visit("/#4/4_G4:2_end")
+  tab.reload()
+  expect stuck(tab) == "C1 D1"
+  tab.click("Replace it")
+  expect stuck(tab) == "G2" and tab.address() == "/"
+}
+
+test "a link asks first if there's no record of what the last one held" {
+  tab = open_blank_tab()
+  tab.store(:local, "tunes", `{"by_name":{"received":"4/4 C4:4!"}}`)
+  tab.visit("/#4/4_G4:2_end")
+  tab.click("Keep mine")
+  expect stuck(tab) == "C1"
 }

@@ -21,6 +21,10 @@ pub data Tune {
 
 pub fn Tune.ticks(self) -> Int { @notes.sum(note => note.length.ticks) }
 
+pub fn Tune.matches_but_for_tempo(self, other: Tune) -> Bool {
+  self == Tune { ..other, tempo: @tempo }
+}
+
 // Where the chord that sounds at `tick` began.
 pub fn Tune.latest_change(self, tick: Int) -> Int? {
   claim if result is some(latest) { latest <= tick and @chords.has(latest) }

@@ -23,7 +23,7 @@ pub live dry = @levels[0]
 pub live level = @levels[@depth]
 pub live washed_tune = without_washed_chords(@tune, @level)
 pub live verdict = if @selected is some(id) { verdict_on(@levels, @depth, id) } else { none }
-pub live is_original = @tune == Tune { ..@choice.original(), tempo: @tune.tempo }
+pub live is_original = @tune.matches_but_for_tempo(@choice.original())
 
 // The views index by these, so no event may leave them pointing past the end.
 tested claim 0 <= @depth <= @deepest

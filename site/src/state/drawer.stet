@@ -12,6 +12,7 @@ SavedTunes is Json
 
 live tunes = storage.slot("tunes", SavedTunes {}, on.outside_change: desk.catch_up())
 live last_opened = storage.slot("last-opened", "")
+live last_received = storage.slot("last-received", "")
 
 pub fn has(choice: Choice) -> Bool { @tunes.value.by_name.has(choice.name) }
 
@@ -27,3 +28,8 @@ pub fn save(choice: Choice, tune: Tune) {
 pub fn last_choice() -> Choice { Choice.from_name(@last_opened.value) else :disguise }
 
 pub fn remember(choice: Choice) { @last_opened.set(choice.name) }
+
+// The tune in the latest link, as it came.
+pub fn last_link() -> Tune? { notation.parse(@last_received.value) }
+
+pub fn remember_link(tune: Tune) { @last_received.set(notation.write(tune)) }
