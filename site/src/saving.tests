@@ -78,3 +78,19 @@ test "a saved tune that can't be read gives way to the original" {
   tab.reload()
   expect tab.count(css(".stamp")) == 26
 }
+
+test "a tab that slept through another's writing doesn't save its old tune over it" {
+  tab = open_tab("/")
+  tab.store(:local, "tunes", `{"by_name":{"disguise":"4/4 C4:4 D4:4"}}`, is_heard: false)
+  tab.type("Tempo", "70")
+  tab.reload()
+  expect tab.count(css(".stamp")) == 2
+}
+
+test "a tune that a later version saved isn't erased by a change of tempo" {
+  tab = open_tab("/")
+  tab.store(:local, "tunes", `{"by_name":{"disguise":"5/4 C4:4 D4:1"}}`)
+  tab.reload()
+  tab.type("Tempo", "70")
+  expect tab.stored(:local, "tunes")?.contains("5/4 C4:4 D4:1") == true
+}
