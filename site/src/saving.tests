@@ -1,5 +1,5 @@
 import test_tabs { css, open_tab, wait }
-import ./helpers { SilentSpeaker, click_each }
+import ./helpers { SilentSpeaker, click_each, open_own_tune, stuck }
 import ./sound/speaker { Speaker }
 
 with test_tabs, Speaker = SilentSpeaker {}
@@ -93,4 +93,19 @@ test "a tune that a later version saved isn't erased by a change of tempo" {
   tab.reload()
   tab.type("Tempo", "70")
   expect tab.stored(:local, "tunes")?.contains("5/4 C4:4 D4:1") == true
+}
+
+test "no way of changing a tune erases one that this tab hasn't shown" {
+  unseen = each("4/4 tempo=96 C4:4 D4:4", "5/4 C4:4 D4:1")
+  change = each("G4", "Remove", "Clear", "Undo", "Redo", "Soak it; Stamp 1, E4; Glue it down")
+  tab = open_own_tune()
+  click_each(tab, ["E4", "F4", "Undo"])
+  tab.store(:local, "tunes", `{"by_name":{"own":"` + unseen + `"}}`, is_heard: false)
+  click_each(tab, change.split_text("; ").list())
+  expect tab.stored(:local, "tunes")?.contains(unseen) == true
+
+  // What's on the screen is what has been saved.
+  shown = stuck(tab)
+  tab.reload()
+  expect stuck(tab) == shown
 }
