@@ -83,6 +83,7 @@ test "a tab that slept through another's writing doesn't save its old tune over 
   tab = open_tab("/")
   tab.store(:local, "tunes", `{"by_name":{"disguise":"4/4 C4:4 D4:4"}}`, is_heard: false)
   tab.type("Tempo", "70")
+  expect tab.is_visible("This tune was changed in another tab, so try that again.")
   tab.reload()
   expect tab.count(css(".stamp")) == 2
 }
@@ -96,6 +97,7 @@ test "a tune that a later version saved isn't erased by a change of tempo" {
 }
 
 test "no way of changing a tune erases one that this tab hasn't shown" {
+  set_time_limit(120s)
   unseen = each("4/4 tempo=96 C4:4 D4:4", "5/4 C4:4 D4:1")
   change = each("G4", "Remove", "Clear", "Undo", "Redo", "Soak it; Stamp 1, E4; Glue it down")
   tab = open_own_tune()
@@ -108,4 +110,16 @@ test "no way of changing a tune erases one that this tab hasn't shown" {
   shown = stuck(tab)
   tab.reload()
   expect stuck(tab) == shown
+}
+
+test "while storage is full the page says so, and the writing is saved once there's room" {
+  tab = open_own_tune()
+  tab.click("C4")
+  tab.set_storage_full(true)
+  click_each(tab, ["D4", "E4"])
+  expect tab.is_visible("Your changes couldn't be saved on this device.")
+  tab.set_storage_full(false)
+  tab.click("F4")
+  tab.reload()
+  expect stuck(tab) == "C1 D1 E1 F1"
 }

@@ -1,5 +1,6 @@
 // The tune that's in the basin, and how deep the water is.
 import extra/undo
+import widgets/toasts
 import ../music/samples { Choice }
 import ../music/tune { Tempo, Tune }
 import ../rules/depth { matching_depth }
@@ -45,6 +46,17 @@ pub fn catch_up() {
   @history.clear()
 }
 
+// A tab that was frozen may not have heard of another's change. That one wins, since it may be an
+// hour's work and this is a single step.
+fn save_over(shown: Tune) {
+  if not drawer.save(@choice, @tune, shown) {
+    toasts.show("This tune was changed in another tab, so try that again.", kind: :warning)
+  }
+
+  // Even a save that succeeds may first have brought in what it replaced.
+  catch_up()
+}
+
 fn lay_out(take fresh: Tune) {
   drain()
   @tune = fresh
@@ -58,8 +70,9 @@ fn drain() {
 pub fn fill_to(wanted: Int) { @depth = wanted.clamp(0, @deepest) }
 
 pub fn set_tempo(tempo: Tempo) {
+  shown = copy @tune
   @tune.tempo = tempo
-  drawer.save(@choice, @tune)
+  save_over(shown)
 }
 
 pub fn tap(id: Size) {
@@ -70,11 +83,11 @@ pub fn deselect() { @selected = none }
 
 pub fn toggle_glue() {
   id = @selected else return
-  before = copy @level
+  (shown, before) = (copy @tune, copy @level)
   @history.record(@tune)
   @tune.notes[id].is_glued = not @tune.notes[id].is_glued
   @depth = matching_depth(@levels, before, @depth, id)
-  drawer.save(@choice, @tune)
+  save_over(shown)
 }
 
 // An envelope has to be dry to be written on.
@@ -85,22 +98,24 @@ pub fn set_writing(is_on: Bool) {
 
 // Replaces the tune, as one step that can be undone.
 pub fn rewrite(take edited: Tune, then_select: Size? = none) {
+  shown = copy @tune
   if edited != @tune { @history.record(@tune) }
   lay_out(edited)
   if then_select is some(id) and id < @tune.notes.size { @selected = id }
-  drawer.save(@choice, @tune)
+  save_over(shown)
 }
 
 pub type Travel = back | forward
 
 // The tempo is left alone, since changing it isn't a step.
 pub fn travel(direction: Travel) {
-  tempo = @tune.tempo
+  shown = copy @tune
   drain()
   match direction {
     :back => @history.undo(edit @tune)
     :forward => @history.redo(edit @tune)
   }
 
-  set_tempo(tempo)
+  @tune.tempo = shown.tempo
+  save_over(shown)
 }
