@@ -101,3 +101,10 @@ test "a tune that's already a skeleton says why the water won't rise" {
   click_each(tab, ["whole note", "C4", "G4", "Soak it"])
   expect tab.is_disabled("Raise the water") and tab.is_visible("There's nothing to soak off")
 }
+
+test "undoing Restore brings back the tempo too" {
+  tab = open_tab("/")
+  tab.type("Tempo", "70")
+  click_each(tab, ["Edit the tune", "Remove", "Restore the original", "Undo"])
+  expect tab.value("Tempo") == "70"
+}
