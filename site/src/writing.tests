@@ -108,3 +108,27 @@ test "undoing Restore brings back the tempo too" {
   click_each(tab, ["Edit the tune", "Remove", "Restore the original", "Undo"])
   expect tab.value("Tempo") == "70"
 }
+
+test "Undo puts back all that a step changed, and Redo all that Undo did" {
+  set_time_limit(120s)
+  tab = open_tab("/#4/4_tempo=70_(C)_C4:4_D4:4!_end")
+  step = each("G4", "Longer", "Remove", "Clear", "Restore the original", "/#3/4_tempo=50_G4:2_end")
+  if step == "Restore the original" {
+    tab.store(:local, "tunes", `{"by_name":{"greensleeves":"4/4 tempo=70 C4:4"},"unread":[]}`)
+    tab.type("Envelope", "Greensleeves")
+  }
+
+  before = tab.stored(:local, "tunes")
+  if step.starts_with("/#") {
+    tab.visit(step)
+    tab.click("Edit the tune")
+  } else {
+    click_each(tab, ["Edit the tune", step])
+  }
+
+  after = tab.stored(:local, "tunes")
+  tab.click("Undo")
+  expect after != before and tab.stored(:local, "tunes") == before
+  tab.click("Redo")
+  expect tab.stored(:local, "tunes") == after
+}
