@@ -9,9 +9,13 @@ import ../rules/soak { soak }
 import ../rules/verdict { verdict_on }
 import ./drawer
 
+// An era ends with each step that brings its own tempo, as a link or Restore does.
+pub data Version { tune: Tune, era: Int }
+
 pub var choice = Choice.own
 pub var tune = Tune {}
-pub var history = undo.History<Tune>.new()
+pub var history = undo.History<Version>.new()
+var era = 0
 pub var is_writing = false
 pub var depth = 0
 
@@ -84,7 +88,7 @@ pub fn deselect() { @selected = none }
 pub fn toggle_glue() {
   id = @selected else return
   (shown, before) = (copy @tune, copy @level)
-  @history.record(@tune)
+  @history.record(Version { tune: shown, era: @era })
   @tune.notes[id].is_glued = not @tune.notes[id].is_glued
   @depth = matching_depth(@levels, before, @depth, id)
   save_over(shown)
@@ -99,7 +103,8 @@ pub fn set_writing(is_on: Bool) {
 // Replaces the tune, as one step that can be undone.
 pub fn rewrite(take edited: Tune, then_select: Size? = none) {
   shown = copy @tune
-  if edited != @tune { @history.record(@tune) }
+  if edited != @tune { @history.record(Version { tune: shown, era: @era }) }
+  if edited.tempo != shown.tempo { @era += 1 }
   lay_out(edited)
   if then_select is some(id) and id < @tune.notes.size { @selected = id }
   save_over(shown)
@@ -107,15 +112,17 @@ pub fn rewrite(take edited: Tune, then_select: Size? = none) {
 
 pub type Travel = back | forward
 
-// The tempo is left alone, since changing it isn't a step.
+// Within an era the tempo is left alone, since moving its slider isn't a step.
 pub fn travel(direction: Travel) {
   shown = copy @tune
-  drain()
+  var version = Version { tune: shown, era: @era }
   match direction {
-    :back => @history.undo(edit @tune)
-    :forward => @history.redo(edit @tune)
+    :back => @history.undo(edit version)
+    :forward => @history.redo(edit version)
   }
 
-  @tune.tempo = shown.tempo
+  if version.era == @era { version.tune.tempo = shown.tempo }
+  @era = version.era
+  lay_out(version.tune)
   save_over(shown)
 }
