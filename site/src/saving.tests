@@ -123,3 +123,17 @@ test "while storage is full the page says so, and the writing is saved once ther
   tab.reload()
   expect stuck(tab) == "C1 D1 E1 F1"
 }
+
+test "Clear can still be undone after another tab does anything but change this tune" {
+  (first, second) = (open_tab("/"), open_tab("/"))
+  click_each(first, ["Edit the tune", "Clear", "C4"])
+  wait(1s)
+  (control, setting) = each(("Envelope", "Greensleeves"), ("Meter", "2/4 time"), ("Tempo", "70"))
+  second.click("Edit the tune")
+  second.type(control, setting)
+  wait(1s)
+  expect not first.is_disabled("Undo")
+  click_each(first, ["Undo", "Undo"])
+  expect first.count(css(".stamp")) == 26
+  expect first.value("Tempo") == if control == "Tempo" { "70" } else { "104" }
+}
