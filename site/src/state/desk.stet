@@ -42,10 +42,15 @@ pub fn open(wanted: Choice) {
   @is_writing = @tune.notes.is_empty()
 }
 
-// Follows a change that another tab has made to this envelope. Undo would erase that change.
+// Follows a change that another tab has made to this envelope. Unless that's only to the tempo,
+// Undo would erase it.
 pub fn catch_up() {
   saved = drawer.load(@choice)
-  if saved == @tune { return }
+  if saved.matches_but_for_tempo(@tune) {
+    @tune.tempo = saved.tempo
+    return
+  }
+
   lay_out(saved)
   @history.clear()
 }
