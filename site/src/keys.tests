@@ -35,3 +35,10 @@ test "random clicking and typing never breaks the page" {
   tab.run_random_steps(30)
   expect tab.count(css(".envelope")) == 1
 }
+
+test "the down arrow on the tempo slider slows the tune, and doesn't flatten its last note" {
+  tab = open_own_tune()
+  tab.click("G4")
+  tab.press_in("Tempo", "down")
+  expect stuck(tab) == "G1" and tab.value("Tempo") == "95"
+}
