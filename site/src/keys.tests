@@ -1,5 +1,5 @@
 import test_tabs { css, open_tab }
-import ./helpers { SilentSpeaker, open_own_tune, stuck }
+import ./helpers { SilentSpeaker, click_each, open_own_tune, stuck }
 import ./sound/speaker { Speaker }
 
 with test_tabs, Speaker = SilentSpeaker {}
@@ -41,4 +41,25 @@ test "the down arrow on the tempo slider slows the tune, and doesn't flatten its
   tab.click("G4")
   tab.press_in("Tempo", "down")
   expect stuck(tab) == "G1" and tab.value("Tempo") == "95"
+}
+
+test "a key that's meant for a control never changes the melody" {
+  (control, pressed) = each(
+    ("Tempo", "up down down left right home end"),
+    ("Meter", "down up 3 6"),
+    ("Pickup", "down down up e"),
+    ("Root A", "a b g r up down down backspace"),
+  )
+  tab = open_own_tune()
+  click_each(tab, ["C4", "G4"])
+  if control == "Root A" { tab.click("Add a chord at bar 1, beat 1") }
+  for key in pressed.split(' ') {
+    tab.press_in(control, key)
+    expect stuck(tab) == "C1 G1"
+  }
+
+  // The shortcuts work again once the focus has moved on.
+  tab.press("escape")
+  tab.press_in("Add a rest", "a")
+  expect stuck(tab) == "C1 G1 A1"
 }
