@@ -52,7 +52,7 @@ fn writing_commands() -> List<Command<Act>> {
 }
 
 pub fn press(event: KeyEvent) {
-  act = @listener.press(event, @commands) else return
+  act = @listener.press(event, @commands.filter(it => not is_meant_for_control(it.id))) else return
   match act {
     :play => player.toggle()
     :pour(levels) => desk.fill_to(desk.depth + levels)
@@ -65,3 +65,15 @@ pub fn press(event: KeyEvent) {
     :travel(direction) => desk.travel(direction)
   }
 }
+
+// The arrows belong to a slider that has the focus. Someone who types a letter while picking a chord
+// doesn't mean a note.
+fn is_meant_for_control(act: Act) -> Bool {
+  match act {
+    :nudge(_) => has_focus("[type=range]") or has_focus("[role=dialog]")
+    :add(_) | :rest | :use(_) | :remove => has_focus("[role=dialog]")
+    :play | :pour(_) | :glue | :travel(_) => false
+  }
+}
+
+fn has_focus(selector: Str) -> Bool { not Window.find("{selector}:focus-within", "id").is_empty() }
