@@ -82,6 +82,12 @@ test("a note that floats off while it's sounding is cut short", async () => {
   assert.deepEqual(heard(sound, [1.7, 2.3]), ["D4", "C4"]);
 });
 
+test("a chord that comes back as the water falls doesn't sound on top of the last", async () => {
+  const steps = ["Raise the water", "Play", 0.4, "Lower the water", 1.6];
+  const sound = await record(browser, "4/4 tempo=60 (C) C4:4 (G) D4:4 (Am) E4:2", steps, 2);
+  assert.deepEqual(heard(sound, [1.6]), ["G3 B3 D4"]);
+});
+
 test("Stop silences the notes that are held, and Play sounds again", async () => {
   const steps = ["Play", 0.6, "Stop", 0.6, "Play the chords", "Play", 0.8];
   const sound = await record(browser, "4/4 tempo=60 (C) D4:1", steps, 2);
