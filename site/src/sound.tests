@@ -109,3 +109,59 @@ test "the playhead reaches bar 2 as that begins to sound" {
   listen(1160ms)
   expect (tab.attribute(css(".playhead"), "style") else "").starts_with("left: 12.5%;")
 }
+
+// The MIDI numbers that this voice is sounding now.
+fn sounding(voice: Voice) -> List<Int> {
+  now = Speaker.now()
+  damps = Speaker.damp.calls.map(call => call.args).filter(_ => voice == :melody)
+  tones = Speaker.play.calls.map(call => call.args).filter(it => {
+    is_damped = damps.any(damp => it.start < damp.at <= now)
+    it.tone.voice == voice and it.start <= now < it.start + it.seconds and not is_damped
+  })
+
+  tones.map(it => it.tone.midi)
+}
+
+test "whatever is changed in the middle of a note, just the lit stamp and its chord are heard" {
+  set_time_limit(120s)
+  (tempo, depth, control, setting) = each(
+    ("60", "0", "Tempo", "180"),
+    ("180", "1", "Tempo", "60"),
+    ("120", "0", "Water level", "1"),
+    ("120", "1", "Water level", "0"),
+    ("120", "1", "Envelope", "Your own tune"),
+    ("120", "1", "Play the chords", ""),
+  )
+  tab = open_tab("/#4/4_tempo={tempo}_(C)_C4:2_(G)_D4:2_(Am)_E4:1_end")
+  tab.type("Envelope", "Your own tune")
+  click_each(tab, ["half note", "A4", "Add a chord at bar 1, beat 1", "Root F", "Done"])
+  tab.type("Envelope", "From a link")
+  tab.type("Water level", depth)
+  listen(700ms)
+  tab.click("Play")
+  listen(300ms)
+  if setting == "" { tab.click(control) } else { tab.type(control, setting) }
+  listen(400ms)
+  var compared = 0
+  for _ in 0..12 {
+    lit = tab.texts(css(".sounding b"))
+    listen(80ms)
+    (melody, bass) = (sounding(:melody), sounding(:bass))
+    listen(80ms)
+
+    // Between two stamps, the light and the sound may be a frame apart.
+    if tab.texts(css(".sounding b")) != lit { continue }
+    (note, root) = match lit[0] {
+      "C" => (60, 48)
+      "D" => (62, 43)
+      "E" => (64, 45)
+      else => (69, 41)
+    }
+
+    expect melody == [note]
+    if setting == "" { expect bass == [] } else { expect bass == [root] }
+    compared += 1
+  }
+
+  expect compared >= 8
+}
