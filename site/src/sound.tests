@@ -1,6 +1,6 @@
 import test_tabs { css, open_tab, wait }
 import ./helpers { SilentSpeaker, click_each, open_own_tune }
-import ./sound/score { Voice }
+import ./sound/score { Part, Voice }
 import ./sound/speaker { Speaker }
 
 with test_tabs, Speaker = SilentSpeaker {}
@@ -16,6 +16,10 @@ fn heard(voice: Voice) -> List<Text> {
   tones.filter(it => it.tone.voice == voice).map(it => {
     "{it.tone.midi} at {(it.start - tones[0].start).to_fixed(2)} for {it.seconds.to_fixed(2)}"
   })
+}
+
+fn damped_at(part: Part) -> List<F64> {
+  Speaker.damp.calls.filter(call => call.args.part == part).map(call => call.args.at)
 }
 
 test "the tune plays in time, and loops" {
@@ -50,7 +54,7 @@ test "raising the water in the middle of a note leaves no hole, and keeps the be
 
   // Each note damps the one before, so that the melody never has two at once.
   melody = Speaker.play.calls.filter(call => call.args.tone.voice == :melody)
-  expect Speaker.damp.calls.map(call => call.args.at) == melody.map(call => call.args.start)
+  expect damped_at(:melody) == melody.map(call => call.args.start)
 }
 
 test "the switches mute the chords and echo the floating notes" {
@@ -87,7 +91,7 @@ test "notes and chords sound as they're written, unless the tune is playing" {
   tab = open_own_tune()
   click_each(tab, ["C4", "Higher", "Add a chord at bar 1, beat 1", "Root A", "Done"])
   expect Speaker.play.calls.map(call => call.args.tone.midi) == [60, 61, 45, 57, 61, 52]
-  expect Speaker.damp.calls.size == 2
+  expect damped_at(:melody).size == 2 and damped_at(:accompaniment).size == 1
   tab.click("Play")
   played = Speaker.play.calls.size
   click_each(tab, ["G4", "Higher", "Add a chord at bar 1, beat 2", "Root D", "Done"])
@@ -113,9 +117,9 @@ test "the playhead reaches bar 2 as that begins to sound" {
 // The MIDI numbers that this voice is sounding now.
 fn sounding(voice: Voice) -> List<Int> {
   now = Speaker.now()
-  damps = Speaker.damp.calls.map(call => call.args).filter(_ => voice == :melody)
+  damps = damped_at(if voice == :melody { :melody } else { :accompaniment })
   tones = Speaker.play.calls.map(call => call.args).filter(it => {
-    is_damped = damps.any(damp => it.start < damp.at <= now)
+    is_damped = damps.any(at => it.start < at <= now)
     it.tone.voice == voice and it.start <= now < it.start + it.seconds and not is_damped
   })
 

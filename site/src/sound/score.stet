@@ -6,7 +6,10 @@ import ../rules/level { Level, Stamp }
 pub type Voice = melody | bass | chord | echo
 pub data Tone { voice: Voice, midi: Int, ticks: Int }
 
-// Each part of the accompaniment stays within the octave above its lowest note, E2 or E3.
+// What can be cut short. The accompaniment is the bass and the chord together.
+pub type Part = melody | accompaniment
+
+// Each voice of the accompaniment stays within the octave above its lowest note, E2 or E3.
 const lowest_bass = 40
 const lowest_chord_note = 52
 
@@ -22,12 +25,11 @@ pub fn echo_at(dry: Level, level: Level, tick: Int) -> Tone? {
   Tone { voice: :echo, midi: try stamp.note.pitch?.midi(), ticks: stamp.ticks() }
 }
 
-// The chord is struck at each change and each bar line, and held until the next.
-pub fn accompaniment_at(tune: Tune, tick: Int) -> List<Tone> {
-  if tune.region_at(tick) != tick { return [] }
+// What's left of the chord from `tick` on. It lasts until the next change or bar line.
+pub fn accompaniment_from(tune: Tune, tick: Int) -> List<Tone> {
   chord = tune.chord_at(tick) else return []
   var end = tick + 1
-  while end < tune.ticks() and tune.region_at(end) == tick { end += 1 }
+  while end < tune.ticks() and tune.region_at(end) != end { end += 1 }
   voicing(chord, end - tick)
 }
 

@@ -4,21 +4,21 @@ import ../rules/soak { soak }
 
 const cadence = written("4/4 (C) C4:2. (G7) D4:4 | (Am) E4:1 | E4:4")
 
-fn struck(played: Tune, tick: Int) -> Text {
-  accompaniment_at(played, tick).map(tone => "{tone.midi}x{tone.ticks}").join(" ")
+fn left_of(played: Tune, tick: Int) -> Text {
+  accompaniment_from(played, tick).map(tone => "{tone.midi}x{tone.ticks}").join(" ")
 }
 
 test "a chord lasts until the next change, the bar line or the end of the tune" {
-  expect struck(cadence, 0) == "48x12 60x12 52x12 55x12"
-  expect struck(cadence, 4) == ""
-  expect struck(cadence, 12) == "43x4 55x4 59x4 62x4 53x4"
-  expect struck(cadence, 32) == "45x4 57x4 60x4 52x4"
+  expect left_of(cadence, 0) == "48x12 60x12 52x12 55x12"
+  expect left_of(cadence, 4) == "48x8 60x8 52x8 55x8"
+  expect left_of(cadence, 12) == "43x4 55x4 59x4 62x4 53x4"
+  expect left_of(cadence, 32) == "45x4 57x4 60x4 52x4"
 }
 
 test "a passing note's own chord leaves with it" {
   washed = without_washed_chords(cadence, soak(cadence)[1])
-  expect struck(washed, 0) == "48x16 60x16 52x16 55x16"
-  expect struck(washed, 12) == ""
+  expect left_of(washed, 0) == "48x16 60x16 52x16 55x16"
+  expect left_of(washed, 12) == "48x4 60x4 52x4 55x4"
 }
 
 test "a chord that changes under a held note stays" {

@@ -1,4 +1,4 @@
-import ./score { Tone }
+import ./score { Part, Tone }
 
 // Where sound goes. It's a port so that tests can listen.
 pub port Speaker {
@@ -6,8 +6,8 @@ pub port Speaker {
   now() -> F64
   play(tone: Tone, start: F64, seconds: F64)
 
-  // Ends the melody's latest note early.
-  damp(at: F64)
+  // Ends the tones that this part has been given so far.
+  damp(part: Part, at: F64)
 
   // Silences everything, including what hasn't started yet.
   hush()

@@ -1,6 +1,6 @@
 // Makes each tone from two sine waves, one of which bends the other, as an FM electric piano does.
 import browser
-import ./score { Tone, Voice }
+import ./score { Part, Tone, Voice }
 import ./speaker { Speaker }
 
 // `overtone` is the bending wave's multiple of the pitch, and `brightness` is how far it bends.
@@ -23,14 +23,16 @@ data Output { context: AudioContext, bus: GainNode }
 
 // A browser allows sound only after a click or a key press, so this is made when it's first needed.
 var output: Output? = none
-var melody_gate: GainNode? = none
+
+// The gates of the tones that each part has struck since it was last damped.
+var gates = Map<Part, List<GainNode>>()
 
 pub data Synth {}
 
 pub Synth is Speaker {
   fn now(self) -> F64 { wake()?.context.current_time else 0.0 }
   fn play(self, tone: Tone, start: F64, seconds: F64) { strike(tone, start, seconds) }
-  fn damp(self, at: F64) { damp_melody(at) }
+  fn damp(self, part: Part, at: F64) { close_gates(part, at) }
   fn hush(self) { replace_bus() }
 }
 
@@ -69,8 +71,9 @@ fn replace_bus() {
   @output = Output { context, bus: new_bus(context) }
 }
 
-fn damp_melody(at: F64) {
-  if @melody_gate is some(gate) { gate.gain.set_target_at_time(0.0, at, release) }
+fn close_gates(part: Part, at: F64) {
+  open_gates = @gates.swap_remove(part) else return
+  for gate in open_gates { gate.gain.set_target_at_time(0.0, at, release) }
 }
 
 fn strike(tone: Tone, start: F64, seconds: F64) {
@@ -90,7 +93,11 @@ fn strike(tone: Tone, start: F64, seconds: F64) {
   carrier.connect(loudness)
   loudness.connect(gate)
   gate.connect(bus)
-  if tone.voice == :melody { @melody_gate = gate }
+  match tone.voice {
+    :melody => @gates.get_or_insert(:melody, []).push(gate)
+    :bass | :chord => @gates.get_or_insert(:accompaniment, []).push(gate)
+    :echo => {}
+  }
 }
 
 // The bending fades, so a tone starts bright and mellows.

@@ -2,8 +2,7 @@
 import ../music/chord { Chord }
 import ../music/pitch { Pitch }
 import ../music/rhythm { ticks_per_quarter }
-import ../rules/level { Stamp }
-import ../sound/score { Tone, accompaniment_at, echo_at, melody_from, voicing }
+import ../sound/score { Part, Tone, accompaniment_from, echo_at, melody_from, voicing }
 import ../sound/speaker { Speaker }
 import ./desk
 
@@ -17,8 +16,9 @@ pub var has_echoes = false
 // The tick that can be heard now.
 pub var playhead: Int? = none
 
-// The stamp that the melody last played. If the water changes it partway, it's struck again.
-var sounding: Stamp? = none
+// What's left of a part's tones after the latest tick, and when they end on the speaker's clock.
+data Held { tones: List<Tone>, until: F64 }
+var held = Map<Part, Held>()
 
 pub live tick_seconds = 60.0 / F64(desk.tune.tempo * ticks_per_quarter)
 
@@ -36,7 +36,7 @@ pub fn toggle() {
 pub fn stop() {
   @is_playing = false
   @playhead = none
-  @sounding = none
+  @held.clear()
   move_playhead.stop()
   Speaker.hush()
 }
@@ -61,15 +61,27 @@ task keep_time {
 }
 
 fn play_tick(tick: Int, due: F64) {
-  var tones = if @has_chords { accompaniment_at(desk.washed_tune, tick) } else { [] }
-  if @has_echoes and echo_at(desk.dry, desk.level, tick) is some(echo) { tones.push(echo) }
-  if desk.level.stamp_at(tick) is some(stamp) and (stamp.start == tick or @sounding != stamp) {
-    Speaker.damp(due)
-    if melody_from(stamp, tick) is some(note) { tones.push(note) }
-    @sounding = stamp
+  hold(:accompaniment, if @has_chords { accompaniment_from(desk.washed_tune, tick) } else { [] }, due)
+  if @has_echoes and echo_at(desk.dry, desk.level, tick) is some(echo) { play([echo], due) }
+  stamp = desk.level.stamp_at(tick) else panic("a level has no gaps")
+  hold(:melody, if melody_from(stamp, tick) is some(note) { [note] } else { [] }, due)
+}
+
+// Has a part sound just `tones` during this tick. They're struck again partway if the water or an
+// edit has changed them, or if a slower tempo has made them run out.
+fn hold(part: Part, tones: List<Tone>, due: F64) {
+  var until = if @held.get(part) is some(it) and it.tones == tones { it.until } else { due }
+  if until < due + @tick_seconds / 2.0 {
+    strike(part, tones, due)
+    until = due + F64(tones.first()?.ticks else 0) * @tick_seconds
   }
 
-  play(tones, due)
+  @held[part] = Held { tones: tones.map(tone => Tone { ..tone, ticks: tone.ticks - 1 }), until }
+}
+
+fn strike(part: Part, tones: [Tone], start: F64) {
+  Speaker.damp(part, start)
+  play(tones, start)
 }
 
 fn play(tones: [Tone], start: F64) {
@@ -91,11 +103,9 @@ fn duration(seconds: F64) -> Duration {
 pub fn audition(pitch: Pitch?) {
   if @is_playing { return }
   midi = pitch?.midi() else return
-  now = Speaker.now()
-  Speaker.damp(now)
-  play([Tone { voice: :melody, midi, ticks: ticks_per_quarter }], now)
+  strike(:melody, [Tone { voice: :melody, midi, ticks: ticks_per_quarter }], Speaker.now())
 }
 
 pub fn audition_chord(chord: Chord) {
-  if not @is_playing { play(voicing(chord, ticks_per_quarter), Speaker.now()) }
+  if not @is_playing { strike(:accompaniment, voicing(chord, ticks_per_quarter), Speaker.now()) }
 }
