@@ -7,6 +7,7 @@ with test_tabs, Speaker = SilentSpeaker {}
 test "a link carries the tune, its chords and its glue to someone else" {
   tab = open_tab("/")
   click_each(tab, ["Stamp 6, G♯4", "Glue it down", "Copy a link"])
+  expect tab.is_visible("The link is copied, with your glue in it.")
   link = tab.copied() else ""
   friend = open_tab("/#{link.cut('#').1 else ""}", browser: "friend")
   expect stuck(friend) == stuck(tab) and friend.is_visible("Stamp 6, G♯4, glued")

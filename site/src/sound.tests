@@ -1,6 +1,6 @@
 import test_tabs { css, open_tab, wait }
 import ./helpers { SilentSpeaker, click_each, open_own_tune }
-import ./sound/score { Part, Voice }
+import ./sound/score { Part, Tone, Voice }
 import ./sound/speaker { Speaker }
 
 with test_tabs, Speaker = SilentSpeaker {}
@@ -168,4 +168,28 @@ test "whatever is changed in the middle of a note, just the lit stamp and its ch
   }
 
   expect compared >= 8
+}
+
+// Its clock jumps ahead once it has been given three tones, as if the page had been frozen.
+data StallingSpeaker { played: Int = 0 }
+
+StallingSpeaker is Speaker {
+  fn now(self) -> F64 {
+    F64(Clock.now().ms()) / 1000.0 + if @played >= 3 { 2.0 } else { 0.0 }
+  }
+
+  fn play(edit self, _tone: Tone, _start: F64, _seconds: F64) { @played += 1 }
+  fn damp(self, _part: Part, _at: F64) {}
+  fn hush(self) {}
+}
+
+test "after a stall, the tune goes on from where it was, and in time"
+    with Speaker = StallingSpeaker {} {
+  tab = open_tab("/#4/4_tempo=120_C4:8_D4:8_E4:8_F4:8_G4:8_A4:8_end")
+  tab.click("Play")
+  listen(1200ms)
+
+  // The E ran out during the stall, so its second half is struck again.
+  expect heard(:melody)[2..6]
+    == ["64 at 0.50 for 0.25", "64 at 2.40 for 0.13", "65 at 2.53 for 0.25", "67 at 2.78 for 0.25"]
 }

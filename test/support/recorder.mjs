@@ -16,7 +16,9 @@ function installTape(sampleRate, seconds) {
 
     get currentTime() { return (performance.now() - this.#born) / 1000; }
     get state() { return this.#state; }
-    async resume() { this.#state = "running"; }
+
+    // The strictest browsers start the sound only during a press.
+    async resume() { if (window.event?.type === "click") this.#state = "running"; }
 
     async samples() {
       if (this.#state !== "running") throw new Error("the page never resumed its audio");
