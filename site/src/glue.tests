@@ -43,3 +43,14 @@ test "gluing the only stamp that a level lifted doesn't float the next level's" 
   tab.click("Glue it down")
   expect tab.texts(css(".floating b")) == ["D", "F", "G♯", "B", "C"]
 }
+
+test "a verdict that's no longer true says when it was" {
+  tab = open_tab("/#4/4_(C)_C4:2_(G)_D4:8_B4:8_(C)_E4:2_end")
+  tab.type("Water level", "2")
+  tab.click("Stamp 2, D4, floating")
+  expect tab.texts(css("#verdict .total dd")) == ["0"]
+  tab.click("Stamp 3, B4, floating")
+  expect tab.texts(css("#verdict .total dd")) == ["12"]
+  expect tab.has_text(css("#verdict"), "D4 holds on more firmly")
+  expect tab.texts(css("#verdict .dateline")) == ["As things stood while the envelope was dry:"]
+}
