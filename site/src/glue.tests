@@ -54,3 +54,19 @@ test "a verdict that's no longer true says when it was" {
   expect tab.has_text(css("#verdict"), "D4 holds on more firmly")
   expect tab.texts(css("#verdict .dateline")) == ["As things stood while the envelope was dry:"]
 }
+
+test "every floating stamp's verdict names a level where it's stuck with just that sum" {
+  set_time_limit(120s)
+  tab = open_tab("/#4/4_(C)_C4:8_D4:8_E4:4_G4:8_A4:8_G4:4_C5:1_end")
+  datelines = ["while the envelope was dry", "at level 1", "at level 2", "at level 3"]
+  for stamp in ["Stamp 2, D4", "Stamp 3, E4", "Stamp 4, G4", "Stamp 5, A4", "Stamp 6, G4"] {
+    tab.type("Water level", "4")
+    tab.click("{stamp}, floating")
+    (dateline, sum) = (tab.texts(css("#verdict .dateline")), tab.texts(css("#verdict dl div")))
+    named = datelines.find_where(it => dateline == ["As things stood {it}:"])
+    expect named is not none
+    tab.type("Water level", "{named else 0}")
+    expect tab.is_visible(stamp) and tab.texts(css("#verdict dl div")) == sum
+    expect tab.count(css("#verdict .dateline")) == 0
+  }
+}
