@@ -9,6 +9,8 @@ import ./strength { clashes, strength_of }
 pub data Reason { key label: Text, points: Int }
 
 pub data Verdict {
+  // The level that the story and the points describe.
+  depth: Int,
   stamp: Stamp,
   figure: Figure,
   // The ids of the stamps that `story` says it serves.
@@ -26,6 +28,7 @@ pub fn verdict_on(levels: [Level], depth: Int, id: Int) -> Verdict? {
       if stamp.id == id
           and (judged == depth or (judged < depth and is_gone_after(levels, judged, id))) {
         result is some(verdict)
+          and verdict.depth == judged
           and verdict.stamp == stamp
           and verdict.figure == figure_of(level, at)
           and verdict.story == story(level, at)
@@ -40,9 +43,11 @@ pub fn verdict_on(levels: [Level], depth: Int, id: Int) -> Verdict? {
   }
 
   last_stuck = try levels.find_last_where(level => level.has(id))
-  level = levels[min(depth, last_stuck)]
+  judged_depth = min(depth, last_stuck)
+  level = levels[judged_depth]
   at = try level.stamps.find_where(stamp => stamp.id == id)
   Verdict {
+    depth: judged_depth,
     stamp: level.stamps[at],
     figure: figure_of(level, at),
     served: served_by(level, at).map(other => level.stamps[other].id),

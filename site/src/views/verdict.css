@@ -2,6 +2,7 @@ section { display: flex; flex-wrap: wrap; align-items: start; gap: 1rem 2rem }
 .words { display: grid; flex: 3 1 15rem; justify-items: start; gap: 0.6rem }
 h2, p { margin: 0 }
 h2 small { font: 400 0.9rem var(--font-sans); letter-spacing: 0; white-space: nowrap }
+.dateline { color: var(--muted-foreground) }
 .glue { background: #f6d47c; color: #4a3200 }
 .glue:hover { background: #f2c552 }
 

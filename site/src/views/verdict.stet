@@ -42,6 +42,10 @@ view Explanation(verdict: Verdict) {
       "{verdict.figure.title} "
       <small>"{stamp.note.pitch?.label() else ""} in {whereabouts}"</small>
     </h2>
+    if verdict.depth != desk.depth {
+      moment = if verdict.depth == 0 { "while the envelope was dry" } else { "at level {verdict.depth}" }
+      <em class="dateline">"As things stood {moment}:"</em>
+    }
     <p>"{verdict.story} {verdict.fate}"</p>
     <button class="glue" on.click={desk.toggle_glue()}>
       <Icon name={icons.pipette}/>
