@@ -22,6 +22,8 @@ pub table Figure      | title: Str {
 }
 
 pub fn figure_of(level: Level, at: Size) -> Figure {
+  require at < level.stamps.size
+
   stamp = level.stamps[at]
   if stamp.note.pitch is none { return :rest }
   if is_passing(level, at) { return :passing }

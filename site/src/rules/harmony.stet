@@ -4,6 +4,7 @@ import ./level { Level, Stamp }
 // A chord washes out once every note that was written over it has left. The chord before it then
 // holds on, along with the note that has covered the gap.
 pub fn without_washed_chords(tune: Tune, level: Level) -> Tune {
+  claim never panics
   claim identical(result, Tune { ..tune, chords: result.chords })
   claim every start, chord in result.chords { tune.chords.get(start) == chord }
 

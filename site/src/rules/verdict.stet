@@ -23,6 +23,9 @@ pub data Verdict {
 
 // A stuck stamp is judged as it is at `depth`, and a floating one as it was just before it left.
 pub fn verdict_on(levels: [Level], depth: Int, id: Int) -> Verdict? {
+  require 0 <= depth < levels.size and levels.all(level => level.ticks == levels[0].ticks)
+  require if levels.any(level => level.has(id)) { id < levels[0].stamps.size }
+  claim never panics
   claim every judged, level in levels {
     every at, stamp in level.stamps {
       if stamp.id == id
@@ -114,7 +117,9 @@ fn advantage_over(level: Level, at: Size) -> Text {
   "holds on just as firmly and comes first."
 }
 
-fn fate(levels: [Level], depth: Int, last_stuck: Int, written: Stamp) -> Text {
+fn fate(levels: [Level], depth: Int, last_stuck: Size, written: Stamp) -> Text {
+  proved require 0 <= depth < levels.size and 0 <= written.start < levels[depth].ticks
+
   if written.note.is_glued {
     return "Your glue holds it down, however deep the water gets."
   }
