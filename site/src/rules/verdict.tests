@@ -44,7 +44,7 @@ fn dry_story(text: Str, id: Int) -> Text? { verdict_on(soak(written(text)), 0, i
 
 test "each figure's story names the notes that it serves" {
   (notes, served, expected) = each(
-    ("(C) C4:4 r:4 | E4:2", "", "It's only a breath, so it has hardly any glue."),
+    ("(C) C4:4 r:4 | E4:2", "", "It's only a breath, so it has hardly any grip."),
     ("(C) G4:4 A4:8 B4:8 | C5:2", "0 3", "It merely fills in the steps from G4 to C5."),
     ("(C) C4:4 D4:4 | C4:2", "0 2", "It steps away from C4 and comes straight back."),
     (
