@@ -77,7 +77,7 @@ fn story(level: Level, at: Size) -> Text {
   served = served_by(level, at).map(other => name_of(level.stamps[other]))
   chord = "the {stamp.chord?.label() else ""} chord"
   match figure_of(level, at) {
-    :rest => "It's only a breath, so it has hardly any glue."
+    :rest => "It's only a breath, so it has hardly any grip."
     :passing => "It merely fills in the steps from {served[0]} to {served[1]}."
     :neighbor => "It steps away from {served[0]} and comes straight back."
     :suspension => "It hangs on from the chord before, and then gives way to {served[0]}."
