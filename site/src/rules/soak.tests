@@ -53,3 +53,8 @@ test "a closing note outlasts its downbeat, even if a rest stays after it" {
   ending = each("C4:4 r:4", "C4:4 r:4!", "C4:2 | r:1")
   expect sketches("4/4 (C) E4:2 {ending}").last()?.starts_with("C") == true
 }
+
+test "a closing note that comes an eighth before its chord is in the skeleton" {
+  expect sketches("4/4 (G7) D4:4 F4:4 B3:4. (C+2) C4:1 r:8")
+    == ["D4 F4 B6 C16 r2", "D4 F4 B6 C18", "D8 B6 C18", "D14 C18"]
+}
