@@ -45,3 +45,32 @@ pub fn improvise(seed: Int) -> Tune {
 
   wander(moves, Bars { meter: Meter.all[dice.below(4)], pickup: Length.all.get(dice.below(16)) })
 }
+
+// An improvised tune's chords all begin with a note. Here they come up to a quarter later, and
+// there are more of them, so that many notes are pushed and many just miss it.
+pub fn syncopate(seed: Int) -> Tune {
+  var dice = random.new(seed), tune = Tune { ..improvise(seed), chords: Map() }, start = 0
+  for note in tune.notes {
+    root = Name { letter: Letter.all[dice.below(7)] }
+    chord = Chord { root, quality: Quality.all[dice.below(6)] }
+    if dice.below(3) == 0 { tune.chords[start + dice.below(5)] = chord }
+    start += note.length.ticks
+  }
+
+  tune
+}
+
+// The point that a note is pushed to, worked out from the written tune alone.
+pub fn pushed_to(tune: Tune, id: Int) -> Int? {
+  note = tune.notes[id]
+  start = tune.notes[..id].sum(earlier => earlier.length.ticks)
+  var point = start + 1
+  while tune.bars.number_at(point) == tune.bars.number_at(start) and not tune.chords.has(point) {
+    point += 1
+  }
+
+  (early, held) = (point - start, start + note.length.ticks - point)
+  pitch = try note.pitch
+  fits = tune.chord_at(point)?.has(pitch) else true
+  if early is 1 | 2 and held >= early and fits and id != 0 { point } else { none }
+}
