@@ -15,7 +15,9 @@ SavedTunes is Json
 fn SavedTunes.put(edit self, name: Str, text: Str, shown: Tune) -> Bool {
   claim if result { @by_name.get(name) == text } else { identical(self, old self) }
   claim if not result {
-    (old @by_name).get(name) is some(saved) and notation.parse(saved) is some(tune) and tune != shown
+    (old @by_name).get(name) is some(saved)
+      and notation.parse(saved) is some(tune)
+      and tune != shown
   }
 
   // The only tune that a save can erase is the one that the person was looking at.

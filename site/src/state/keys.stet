@@ -66,8 +66,8 @@ pub fn press(event: KeyEvent) {
   }
 }
 
-// The arrows belong to a slider that has the focus. Someone who types a letter while picking a chord
-// doesn't mean a note.
+// The arrows belong to a slider that has the focus. Someone who types a letter while picking a
+// chord doesn't mean a note.
 fn is_meant_for_control(act: Act) -> Bool {
   match act {
     :nudge(_) => has_focus("[type=range]") or has_focus("[role=dialog]")

@@ -61,7 +61,11 @@ task keep_time {
 }
 
 fn play_tick(tick: Int, due: F64) {
-  hold(:accompaniment, if @has_chords { accompaniment_from(desk.washed_tune, tick) } else { [] }, due)
+  hold(
+    :accompaniment,
+    if @has_chords { accompaniment_from(desk.washed_tune, tick) } else { [] },
+    due,
+  )
   if @has_echoes and echo_at(desk.dry, desk.level, tick) is some(echo) { play([echo], due) }
   stamp = desk.level.stamp_at(tick) else panic("a level has no gaps")
   hold(:melody, if melody_from(stamp, tick) is some(note) { [note] } else { [] }, due)
@@ -107,5 +111,7 @@ pub fn audition(pitch: Pitch?) {
 }
 
 pub fn audition_chord(chord: Chord) {
-  if not @is_playing { strike(:accompaniment, voicing(chord, ticks_per_quarter), Speaker.now()) }
+  if not @is_playing {
+    strike(:accompaniment, voicing(chord, ticks_per_quarter), Speaker.now())
+  }
 }

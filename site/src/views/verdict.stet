@@ -43,7 +43,11 @@ view Explanation(verdict: Verdict) {
       <small>"{stamp.note.pitch?.label() else ""} in {whereabouts}"</small>
     </h2>
     if verdict.depth != desk.depth {
-      moment = if verdict.depth == 0 { "while the envelope was dry" } else { "at level {verdict.depth}" }
+      moment = if verdict.depth == 0 {
+        "while the envelope was dry"
+      } else {
+        "at level {verdict.depth}"
+      }
       <em class="dateline">"As things stood {moment}:"</em>
     }
     <p>"{verdict.story} {verdict.fate}"</p>
