@@ -14,3 +14,8 @@ test "a chord stays while a stuck note is held over it" {
 test "every chord that a note was held over leaves with it" {
   expect chords_left("4/4 (C) C4:2 (G) (G7+4) D4:2 | (Am) E4:1") == "C Am"
 }
+
+test "a pushed note keeps the chord that it begins over, and takes its own when it leaves" {
+  expect chords_left("4/4 (C) C4:2 (G) D4:4. (Am+2) E4:1") == "C G Am"
+  expect chords_left("4/4 (C) C4:4. (G+2) D4:4. (C) E4:4") == "C C"
+}

@@ -2,12 +2,25 @@
 import ../music/chord { Chord }
 import ../music/rhythm { Bars }
 import ../music/tune { Note, Tune, regions_are_in_order }
+import ./pushing { Push, is_pushed_to, pushed }
 
 // A note on the envelope. Its id is its position in the written tune. Its chord and its region are
-// those where it was written, and only its start and end change from level to level.
-pub data Stamp { key id: Size, note: Note, chord: Chord?, region: Int, start: Int, end: Int }
+// those where it was written, or else where it's pushed to. Only its start and end change from
+// level to level.
+pub data Stamp {
+  key id: Size,
+  note: Note,
+  chord: Chord?,
+  region: Int,
+  push: Push = 0,
+  start: Int,
+  end: Int,
+}
 
 pub fn Stamp.ticks(self) -> Int { @end - @start }
+
+// Where it's judged to begin. It's drawn and heard from `start`.
+pub fn Stamp.judged_start(self) -> Int { @start + @push }
 
 // Whether this differs from `earlier` only in its time, and has at least all that it had.
 pub spec fn Stamp.extends(self, earlier: Stamp) -> Bool {
@@ -34,15 +47,23 @@ pub spec fn fills(stamps: [Stamp], ticks: Int) -> Bool {
 
 pub spec fn are_in_order(stamps: [Stamp]) -> Bool {
   every j, later in stamps {
-    0 <= later.start < later.end
+    0 <= later.start < later.end - later.push
       and every i in 0..j { stamps[i].id < later.id and stamps[i].end <= later.start }
       and every i in 0..j { stamps[i].region <= later.region }
   }
 }
 
 // Whether no note has reached back past the bar line or the chord change that begins its region.
-pub spec fn no_note_comes_early(level: Level) -> Bool {
-  every stamp in level.stamps { stamp.region <= stamp.start }
+// A pushed note, which is never the first, starts ahead of that by just as much as it was written
+// to.
+pub spec fn no_note_overreaches(level: Level) -> Bool {
+  every stamp in level.stamps {
+    if stamp.push == 0 {
+      stamp.region <= stamp.start
+    } else {
+      stamp.start > 0 and stamp.start == stamp.region - stamp.push
+    }
+  }
 }
 
 // The tune as it was written.
@@ -52,20 +73,31 @@ pub fn Level.dry(tune: Tune) -> Level {
     stamp.id == i and stamp.note == tune.notes[i] and stamp.ticks() == tune.notes[i].length.ticks
   }
 
-  claim result.bars == tune.bars and no_note_comes_early(result)
+  claim result.bars == tune.bars and no_note_overreaches(result)
   claim every stamp in result.stamps {
-    stamp.chord == tune.chord_at(stamp.start) and stamp.region == tune.region_at(stamp.start)
+    stamp.chord == tune.chord_at(stamp.judged_start())
+      and stamp.region == tune.region_at(stamp.judged_start())
+  }
+
+  claim every stamp in result.stamps {
+    every point in stamp.start + 1..stamp.end {
+      (stamp.judged_start() == point) == is_pushed_to(tune, stamp, point)
+    }
   }
 
   var stamps = List<Stamp>(), start = 0
   for id, note in tune.notes {
+    invariant fills(stamps, start) and stamps.size == id
+    invariant every i, earlier in stamps { earlier.id == i and earlier.end <= start }
+
     end = start + note.length.ticks
     (chord, region) = (tune.chord_at(start), tune.region_at(start))
     prove every earlier in stamps { earlier.region <= region } by {
-      regions_are_in_order(tune, earlier.start, start)
+      regions_are_in_order(tune, earlier.judged_start(), start)
     }
 
-    stamps.push(Stamp { id, note, chord, region, start, end })
+    written = Stamp { id, note, chord, region, start, end }
+    stamps.push(pushed(tune, written) else written)
     start = end
   }
 
@@ -94,7 +126,7 @@ pub fn Level.keeping(self, stays: [Bool]) -> Level {
   claim shares_out_gaps(result.stamps, @stamps)
 
   spec keeps_first_region = any i, stamp in @stamps { stays[i] and stamp.region <= 0 }
-  claim if no_note_comes_early(self) and keeps_first_region { no_note_comes_early(result) }
+  claim if no_note_overreaches(self) and keeps_first_region { no_note_overreaches(result) }
 
   Level { stamps: lengthen(pick(@stamps, stays), @ticks), ticks: @ticks, bars: @bars }
 }

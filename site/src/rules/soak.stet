@@ -1,14 +1,14 @@
 // Soaks a tune down to its skeleton. The rules that the page promises are claimed here.
 import ../music/tune { Tune }
 import ./grip { can_lift, grip_of, is_anchored, is_main, leader_of, loosest_grip }
-import ./level { Level, fills, no_note_comes_early, shares_out_gaps }
+import ./level { Level, fills, no_note_overreaches, shares_out_gaps }
 import ./passing { connected_by, is_passing }
 
 // Returns every level, from the tune as written to its skeleton.
 pub fn soak(tune: Tune) -> List<Level> {
   claim result.size > 0 and result[0] == Level.dry(tune)
   claim every level in result { fills(level.stamps, tune.ticks()) }
-  claim every level in result { no_note_comes_early(level) }
+  claim every level in result { no_note_overreaches(level) }
   claim every depth in 1..result.size { follows(result[depth], result[depth - 1]) }
   claim has_only_glued_passing_notes(result[result.size - 1])
   claim is_skeleton(result[result.size - 1])
@@ -27,7 +27,7 @@ pub fn soak(tune: Tune) -> List<Level> {
 // Raises the water once, which lifts the loosest notes. Returns none if nothing can be lifted.
 fn wash(level: Level) -> Level? {
   claim if result is some(deeper) { deeper.ticks == level.ticks and follows(deeper, level) }
-  claim if result is some(deeper) and no_note_comes_early(level) { no_note_comes_early(deeper) }
+  claim if result is some(deeper) and no_note_overreaches(level) { no_note_overreaches(deeper) }
   claim if result is none { has_only_glued_passing_notes(level) and is_skeleton(level) }
 
   loosest = try loosest_grip(level)

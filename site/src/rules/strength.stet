@@ -45,7 +45,7 @@ pub fn strength_of(level: Level, at: Size) -> Strength {
   stamp = level.stamps[at]
   Strength {
     length: length_points(stamp.ticks()),
-    place: place_points(level.bars.place_at(stamp.start)),
+    place: place_points(level.bars.place_at(stamp.judged_start())),
     chord: if clashes(stamp) { 0 } else { chord_points },
     ending: if ends_tune(level, at) { ending_points } else { 0 },
   }

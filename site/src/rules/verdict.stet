@@ -139,7 +139,10 @@ fn reasons(level: Level, at: Size) -> List<Reason> {
   strength = strength_of(level, at)
   var found: List<Reason> = [
     Reason { label: length_label(stamp), points: strength.length },
-    Reason { label: place_label(level.bars.place_at(stamp.start)), points: strength.place },
+    Reason {
+      label: place_label(level.bars.place_at(stamp.judged_start())),
+      points: strength.place,
+    },
     Reason { label: chord_label(stamp), points: strength.chord },
   ]
 
