@@ -193,3 +193,12 @@ test "after a stall, the tune goes on from where it was, and in time"
   expect heard(:melody)[2..6]
     == ["64 at 0.50 for 0.25", "64 at 2.40 for 0.13", "65 at 2.53 for 0.25", "67 at 2.78 for 0.25"]
 }
+
+test "a pushed note is heard ahead of its chord, even in the skeleton" {
+  tab = open_tab("/#4/4_tempo=120_(G7)_D4:4_F4:4_B3:4._(C+2)_C4:1_r:8_end")
+  tab.type("Water level", "3")
+  tab.click("Play")
+  listen(2500ms)
+  expect heard(:melody) == ["62 at 0.00 for 1.75", "60 at 1.75 for 2.25"]
+  expect heard(:bass) == ["43 at 0.00 for 2.00", "48 at 2.00 for 2.00"]
+}

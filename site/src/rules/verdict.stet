@@ -1,5 +1,5 @@
 // Puts the judgment of one stamp into words.
-import ../music/rhythm { Length, Place }
+import ../music/rhythm { Bars, Length, Place }
 import ./figure { Figure, figure_of, served_by }
 import ./grip { grip_of, leader_of }
 import ./level { Level, Stamp }
@@ -13,6 +13,10 @@ pub data Verdict {
   depth: Int,
   stamp: Stamp,
   figure: Figure,
+  // The bar that it's judged in, as in "bar 2".
+  whereabouts: Text,
+  // For a pushed note, how early it comes and what it's judged by.
+  timing: Text?,
   // The ids of the stamps that `story` says it serves.
   served: List<Size>,
   story: Text,
@@ -49,13 +53,16 @@ pub fn verdict_on(levels: [Level], depth: Int, id: Int) -> Verdict? {
   judged_depth = min(depth, last_stuck)
   level = levels[judged_depth]
   at = try level.stamps.find_where(stamp => stamp.id == id)
+  written = levels[0].stamps[id]
   Verdict {
     depth: judged_depth,
     stamp: level.stamps[at],
     figure: figure_of(level, at),
+    whereabouts: whereabouts(level.bars, written),
+    timing: timing(level.bars, written),
     served: served_by(level, at).map(other => level.stamps[other].id),
     story: story(level, at),
-    fate: fate(levels, depth, last_stuck, levels[0].stamps[id]),
+    fate: fate(levels, depth, last_stuck, written),
     reasons: reasons(level, at),
     grip: grip_of(level, at),
   }
@@ -66,6 +73,25 @@ spec fn is_gone_after(levels: [Level], depth: Size, id: Int) -> Bool {
 }
 
 fn name_of(stamp: Stamp) -> Text { stamp.note.pitch?.label() else "a rest" }
+
+fn whereabouts(bars: Bars, written: Stamp) -> Text {
+  bar = bars.number_at(written.judged_start())
+  if bar == 0 { "the pickup" } else { "bar {bar}" }
+}
+
+fn timing(bars: Bars, written: Stamp) -> Text? {
+  if written.push == 0 { return none }
+  lead = if written.push == 1 { "a sixteenth" } else { "an eighth" }
+  bar = whereabouts(bars, written)
+  place = place_label(bars.place_at(written.judged_start())).lower_ascii()
+  harmony = if written.chord is some(chord) {
+    "over the {chord.label()} chord"
+  } else {
+    "with no chord"
+  }
+
+  "It comes {lead} early, so it's judged as if it began in {bar}, {place}, {harmony}."
+}
 
 fn story(level: Level, at: Size) -> Text {
   require at < level.stamps.size
@@ -118,7 +144,7 @@ fn advantage_over(level: Level, at: Size) -> Text {
 }
 
 fn fate(levels: [Level], depth: Int, last_stuck: Size, written: Stamp) -> Text {
-  proved require 0 <= depth < levels.size and 0 <= written.start < levels[depth].ticks
+  proved require 0 <= depth < levels.size and 0 <= written.judged_start() < levels[depth].ticks
 
   if written.note.is_glued {
     return "Your glue holds it down, however deep the water gets."
@@ -126,7 +152,7 @@ fn fate(levels: [Level], depth: Int, last_stuck: Size, written: Stamp) -> Text {
 
   if last_stuck == levels.size - 1 { return "It's part of the skeleton." }
   if depth <= last_stuck { return "It will float off at level {last_stuck + 1}." }
-  cover = levels[depth].stamp_at(written.start) else panic("a level has no gaps")
+  cover = levels[depth].stamp_at(written.judged_start()) else panic("a level has no gaps")
   "It floated off at level {last_stuck + 1}, and {name_of(cover)} has taken its place."
 }
 

@@ -1,5 +1,5 @@
 import ../music/notation { written }
-import ./helpers { improvise }
+import ./helpers { improvise, pushed_to, syncopate }
 import ./soak { soak }
 
 const tune = written("4/4 (C) C4:8 D4:8 E4:4 G4:4 r:4 | F4:4 E4:2.")
@@ -132,8 +132,8 @@ test "a sentence that compares two notes agrees with the grips on their two verd
   expect compared.size == 3
 }
 
-// Works out a stamp's fate by counting the levels that have it.
-fn fate_by_counting(levels: [Level], depth: Int, id: Int) -> Text {
+// Works out a stamp's fate by counting the levels that have it. A pushed note has a `point`.
+fn fate_by_counting(levels: [Level], depth: Int, id: Int, point: Int?) -> Text {
   dry = levels[0].stamps[id]
   if dry.note.is_glued {
     return "Your glue holds it down, however deep the water gets."
@@ -142,16 +142,20 @@ fn fate_by_counting(levels: [Level], depth: Int, id: Int) -> Text {
   leaves_at = levels.count(level => level.has(id))
   if leaves_at == levels.size { return "It's part of the skeleton." }
   if levels[depth].has(id) { return "It will float off at level {leaves_at}." }
-  cover = levels[depth].stamps.last_where(it => it.start <= dry.start)?.note.pitch?.label()
+  place = point else dry.start
+  cover = levels[depth].stamps.last_where(it => it.start <= place)?.note.pitch?.label()
   "It floated off at level {leaves_at}, and {cover else "a rest"} has taken its place."
 }
 
 test "at every depth, every stamp is told when it leaves and what covers for it" {
+  is_syncopated = each(false, true)
   for seed in 0..100 {
-    levels = soak(improvise(seed))
+    soaked = if is_syncopated { syncopate(seed) } else { improvise(seed) }
+    levels = soak(soaked)
     for depth in 0..levels.size {
       for id in 0..levels[0].stamps.size {
-        expect verdict_on(levels, depth, id)?.fate == fate_by_counting(levels, depth, id)
+        expect verdict_on(levels, depth, id)?.fate
+          == fate_by_counting(levels, depth, id, pushed_to(soaked, id))
       }
     }
   }
@@ -173,3 +177,35 @@ test "each line of the sum is labeled by what earned its points" {
 }
 
 expect reasons(soak(written("2/4 C4:4 r:16"))[1], 0)[0].label == "Has grown to 5 sixteenths"
+
+test "a pushed note is told how early it comes, and the bar, place and chord that it's judged by" {
+  (text, lead, judged) = each(
+    ("2/4 (C) C4:4. (F+2) A4:2", "an eighth", "bar 2, on the downbeat, over the F chord"),
+    ("2/4 pickup=8 C4:16 A4:2", "a sixteenth", "bar 1, on the downbeat, with no chord"),
+    ("4/4 C4:4. (F+2) A4:4", "an eighth", "bar 1, on the bar's middle beat, over the F chord"),
+    (
+      "4/4 pickup=2 C4:8. (Am+1) A4:8",
+      "a sixteenth",
+      "the pickup, on a weak beat, over the Am chord",
+    ),
+  )
+  levels = soak(written(text))
+  expect verdict_on(levels, 0, 1)?.timing
+    == "It comes {lead} early, so it's judged as if it began in {judged}."
+}
+
+test "at every depth, just the pushed notes are said to come early, and each is put in its bar" {
+  for seed in 0..100 {
+    soaked = syncopate(seed)
+    levels = soak(soaked)
+    for depth in 0..levels.size {
+      for stamp in levels[0].stamps {
+        verdict = verdict_on(levels, depth, stamp.id) else panic("every stamp has a verdict")
+        point = pushed_to(soaked, stamp.id)
+        bar = soaked.bars.number_at(point else stamp.start)
+        expect (verdict.timing is none) == (point is none)
+        expect verdict.whereabouts == if bar == 0 { "the pickup" } else { "bar {bar}" }
+      }
+    }
+  }
+}

@@ -34,14 +34,13 @@ view Invitation() {
 
 view Explanation(verdict: Verdict) {
   stamp = verdict.stamp
-  bar = desk.tune.bars.number_at(desk.dry.stamps[stamp.id].start)
-  whereabouts = if bar == 0 { "the pickup" } else { "bar {bar}" }
 
   <div class="words">
     <h2>
       "{verdict.figure.title} "
-      <small>"{stamp.note.pitch?.label() else ""} in {whereabouts}"</small>
+      <small>"{stamp.note.pitch?.label() else ""} in {verdict.whereabouts}"</small>
     </h2>
+    if verdict.timing is some(timing) { <p>{timing}</p> }
     if verdict.depth != desk.depth {
       moment = if verdict.depth == 0 {
         "while the envelope was dry"

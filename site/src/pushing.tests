@@ -1,0 +1,35 @@
+import test_tabs { css, open_tab }
+import ./helpers { SilentSpeaker, click_each, stuck }
+import ./sound/speaker { Speaker }
+
+with test_tabs, Speaker = SilentSpeaker {}
+
+test "a closing note that comes early is its bar's main note, and is drawn where it was written" {
+  tab = open_tab("/#4/4_(G7)_D4:4_F4:4_B3:4._(C+2)_C4:1_r:8_end")
+  tab.click("Stamp 4, C4")
+  expect tab.texts(css("#verdict h2")) == ["Main note C4 in bar 2"]
+  expect tab.texts(css("#verdict p")) == [
+    "It comes an eighth early, so it's judged as if it began in bar 2, on the downbeat, over the C chord.",
+    "Nothing else in its bar and chord is stuck more firmly. It's part of the skeleton.",
+  ]
+  expect tab.texts(css("#verdict dt"))
+    == ["Lasts a whole note", "On the downbeat", "In the C chord", "Ends the tune", "Grip"]
+  expect tab.texts(css("#verdict dd")) == ["+4", "+5", "+8", "+4", "21"]
+  tab.type("Water level", "3")
+  expect stuck(tab) == "D3½ C4½" and tab.is_disabled("Raise the water")
+  expect tab.texts(css(".postmark:not(.washed)")) == ["G7", "C"]
+  style = tab.attribute("Stamp 4, C4", "style") else ""
+  expect style.contains("left: 43.75%;") and style.contains("width: 56.25%;")
+}
+
+test "a pushed note's place is taken by the note that now sounds on its downbeat" {
+  tab = open_tab("/#4/4_(C)_C4:4_E4:4_G4:4._(F+2)_A4:2._r:8_C5:4_(C)_E4:1_end")
+  click_each(tab, ["Stamp 6, C5", "Glue it down"])
+  tab.type("Water level", "4")
+  tab.click("Stamp 4, A4, floating")
+  expect stuck(tab) == "C4 C4 E4"
+  expect tab.texts(css("#verdict p")) == [
+    "It comes an eighth early, so it's judged as if it began in bar 2, on the downbeat, over the F chord.",
+    "It belongs to the F chord, but C5 has your glue. It floated off at level 4, and C5 has taken its place.",
+  ]
+}
