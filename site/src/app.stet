@@ -1,6 +1,8 @@
 import router
+import widgets/dialog
 import widgets/toasts
 import widgets/tooltips
+import ./rules/erasure { erased }
 import ./sound/speaker { Speaker }
 import ./sound/synth { Synth }
 import ./views/editor { Editor }
@@ -17,6 +19,14 @@ import ./views/verdict { VerdictCard }
 import ./views/water { WaterControls }
 
 with Speaker = Synth {}
+
+// Without a yes, Clear and Restore erase only an empty envelope or what the page came with.
+claim before erased(_, choice, tune) {
+  original = choice.original()
+  dialog.confirm returned true
+    or (tune.notes.is_empty() and tune.chords.is_empty())
+    or (tune.notes == original.notes and tune.chords == original.chords and tune.bars == original.bars)
+}
 
 task reopen { desk.open(drawer.last_choice()) }
 
@@ -42,6 +52,7 @@ view Page() {
     <SoundControls/>
     if not desk.is_writing { <div class="sheets"><VerdictCard/><Rack/></div> }
     <LinkQuestion/>
+    <dialog.ConfirmDialog/>
     <tooltips.Tooltips/>
     <toasts.ToastList/>
   </main>

@@ -99,7 +99,8 @@ test "a tune that a later version saved isn't erased by a change of tempo" {
 test "no way of changing a tune erases one that this tab hasn't shown" {
   set_time_limit(120s)
   unseen = each("4/4 tempo=96 C4:4 D4:4", "5/4 C4:4 D4:1")
-  change = each("G4", "Remove", "Clear", "Undo", "Redo", "Soak it; Stamp 1, E4; Glue it down")
+  change =
+    each("G4", "Remove", "Clear; Clear it", "Undo", "Redo", "Soak it; Stamp 1, E4; Glue it down")
   tab = open_own_tune()
   click_each(tab, ["E4", "F4", "Undo"])
   tab.store(:local, "tunes", `{"by_name":{"own":"` + unseen + `"}}`, is_heard: false)

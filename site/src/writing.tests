@@ -105,15 +105,22 @@ test "a tune that's already a skeleton says why the water won't rise" {
 test "undoing Restore brings back the tempo too" {
   tab = open_tab("/")
   tab.type("Tempo", "70")
-  click_each(tab, ["Edit the tune", "Remove", "Restore the original", "Undo"])
+  click_each(tab, ["Edit the tune", "Remove", "Restore the original", "Restore it", "Undo"])
   expect tab.value("Tempo") == "70"
 }
 
 test "Undo puts back all that a step changed, and Redo all that Undo did" {
   set_time_limit(120s)
   tab = open_tab("/#4/4_tempo=70_(C)_C4:4_D4:4!_end")
-  step = each("G4", "Longer", "Remove", "Clear", "Restore the original", "/#3/4_tempo=50_G4:2_end")
-  if step == "Restore the original" {
+  step = each(
+    "G4",
+    "Longer",
+    "Remove",
+    "Clear; Clear it",
+    "Restore the original; Restore it",
+    "/#3/4_tempo=50_G4:2_end",
+  )
+  if step.starts_with("Restore") {
     tab.store(:local, "tunes", `{"by_name":{"greensleeves":"4/4 tempo=70 C4:4"},"unread":[]}`)
     tab.type("Envelope", "Greensleeves")
   }
@@ -123,7 +130,8 @@ test "Undo puts back all that a step changed, and Redo all that Undo did" {
     tab.visit(step)
     tab.click("Edit the tune")
   } else {
-    click_each(tab, ["Edit the tune", step])
+    tab.click("Edit the tune")
+    click_each(tab, step.split_text("; ").list())
   }
 
   after = tab.stored(:local, "tunes")

@@ -52,6 +52,8 @@ fn writing_commands() -> List<Command<Act>> {
 }
 
 pub fn press(event: KeyEvent) {
+  // The question before an erasure is modal, but its keys still reach the page.
+  if pen.erase.running { return }
   act = @listener.press(event, @commands.filter(it => not is_meant_for_control(it.id))) else return
   match act {
     :play => player.toggle()

@@ -1,10 +1,12 @@
 // Writing on the envelope. A new stamp goes in front of the selected one, or else at the end.
+import widgets/dialog
 import widgets/toasts
 import ../music/chord { Chord }
 import ../music/editing { nearest_pitch, resized, transposed }
 import ../music/pitch { Accidental, Letter, Name, Pitch }
 import ../music/rhythm { Bars, Length }
 import ../music/tune { Note, Tune, max_notes }
+import ../rules/erasure { Erasure, erased, has_work, loss }
 import ./desk
 import ./player
 
@@ -85,6 +87,13 @@ pub fn set_chord(tick: Int, chord: Chord?) {
 
 pub fn set_bars(bars: Bars) { desk.rewrite(Tune { ..desk.tune, bars }) }
 
-pub fn clear() { desk.rewrite(Tune { ..desk.tune, notes: [], chords: Map() }) }
+pub action erase(how: Erasure) {
+  skip if running
 
-pub fn restore() { desk.rewrite(desk.choice.original()) }
+  if has_work(desk.choice, desk.tune) {
+    is_agreed = await dialog.confirm(how.question, detail: loss(how, desk.tune), accept: how.yes, decline: "Keep mine", is_destructive: true)
+    if not is_agreed { return }
+  }
+
+  desk.rewrite(erased(how, desk.choice, desk.tune))
+}

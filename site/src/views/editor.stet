@@ -90,9 +90,9 @@ view HistoryTools() {
     <button class="ghost" disabled={not desk.history.can_redo()} on.click={desk.travel(:forward)}>
       <Icon name={icons.redo_2}/>"Redo"
     </button>
-    <button class="ghost" on.click={pen.clear()}>"Clear"</button>
+    <button class="ghost" on.click={pen.erase(:clear)}>"Clear"</button>
     if not desk.choice.original().notes.is_empty() {
-      <button class="ghost" disabled={desk.is_original} on.click={pen.restore()}>
+      <button class="ghost" disabled={desk.is_original} on.click={pen.erase(:restore)}>
         "Restore the original"
       </button>
     }

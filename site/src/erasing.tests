@@ -1,0 +1,92 @@
+import test_tabs { BrowserTab, css, open_tab, wait }
+import ./helpers { SilentSpeaker, click_each, open_own_tune, stuck }
+import ./sound/speaker { Speaker }
+
+with test_tabs, Speaker = SilentSpeaker {}
+
+fn question(tab: BrowserTab) -> List<Text> { tab.texts(css("dialog h2, dialog p")) }
+
+test "Clear asks first, Escape keeps the tune, and a yes is one step of Undo" {
+  tab = open_own_tune()
+  click_each(tab, ["C4", "E4", "Clear"])
+  expect question(tab) == ["Clear this envelope?", "Its 2 stamps would be lost."]
+  expect tab.is_focused("Keep mine")
+  tab.press("escape")
+  expect question(tab) == []
+  tab.reload()
+  expect stuck(tab) == "C1 E1"
+  click_each(tab, ["Edit the tune", "Clear", "Clear it"])
+  expect stuck(tab) == ""
+  tab.click("Undo")
+  expect stuck(tab) == "C1 E1" and tab.is_disabled("Undo")
+}
+
+test "a sample's tempo isn't worth a question, but its glue is" {
+  tab = open_tab("/")
+  tab.type("Envelope", "Ode to Joy")
+  tab.type("Tempo", "70")
+  click_each(tab, ["Edit the tune", "Clear"])
+  expect question(tab) == [] and stuck(tab) == ""
+  tab.click("Restore the original")
+  expect question(tab) == [] and tab.count(css(".stamp")) == 30
+  click_each(tab, [
+    "Soak it",
+    "Stamp 3, G4",
+    "Glue it down",
+    "Edit the tune",
+    "Restore the original",
+  ])
+  expect question(tab)
+    == ["Restore the original?", "Your changes to this tune would be lost, glue and all."]
+  tab.click("Keep mine")
+  expect tab.texts(css(".glued b")) == ["G"]
+  click_each(tab, ["Restore the original", "Restore it"])
+  expect tab.count(css(".glued")) == 0 and tab.is_disabled("Restore the original")
+}
+
+test "neither button costs someone any kind of work, or a step of Undo, unless they agree" {
+  set_time_limit(120s)
+  work = each(
+    "Soak it; Stamp 1, A4; Glue it down; Edit the tune",
+    "Longer",
+    "Remove",
+    "Am chord at bar 1, beat 1; Major; Done",
+    "Clear; Add a rest",
+    "Clear; Add a chord at bar 1, beat 1; Root A; Done",
+    "3/4 time",
+  )
+  tab = open_tab("/")
+  tab.type("Envelope", "Greensleeves")
+  tab.click("Edit the tune")
+  if work == "3/4 time" {
+    tab.type("Meter", work)
+  } else {
+    click_each(tab, work.split_text("; ").list())
+  }
+
+  saved = tab.stored(:local, "tunes")
+  click_each(tab, [each("Clear", "Restore the original"), "Keep mine"])
+  expect question(tab) == [] and tab.stored(:local, "tunes") == saved
+  tab.click("Undo")
+  expect tab.stored(:local, "tunes") != saved
+}
+
+test "Clear asks about a link's tune even if it's untouched, but not about an empty envelope" {
+  tab = open_tab("/#3/4_C4:4_end")
+  click_each(tab, ["Edit the tune", "Clear", "Clear it", "Clear"])
+  expect question(tab) == [] and stuck(tab) == ""
+}
+
+test "no shortcut edits the tune while the question is open" {
+  tab = open_tab("/")
+  click_each(tab, ["Edit the tune", "Clear", "C4", "E4", "G4", "Undo"])
+  tab.click(each("Clear", "Restore the original"))
+  for key in "a b c d e f g r up down backspace ctrl+z ctrl+shift+z 1".split(' ') {
+    tab.press(key)
+    expect stuck(tab) == "C1 E1"
+  }
+
+  tab.click("Keep mine")
+  tab.press("a")
+  expect stuck(tab) == "C1 E1 A1"
+}
