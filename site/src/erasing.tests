@@ -90,3 +90,33 @@ test "no shortcut edits the tune while the question is open" {
   tab.press("a")
   expect stuck(tab) == "C1 E1 A1"
 }
+
+test "the question goes if another tab changes the tune, and stays for a change of tempo" {
+  first = open_own_tune()
+  click_each(first, ["C4", "Clear"])
+  second = open_tab("/")
+  second.type("Tempo", "70")
+  wait(1s)
+  expect question(first) == ["Clear this envelope?", "Its 1 stamp would be lost."]
+  click_each(second, ["Edit the tune", "E4"])
+  wait(1s)
+  expect question(first) == [] and stuck(first) == "C1 E1"
+  first.click("Clear")
+  expect question(first) == ["Clear this envelope?", "Its 2 stamps would be lost."]
+}
+
+test "the question goes if a link opens another envelope, even with the same tune in it" {
+  tab = open_own_tune()
+  click_each(tab, ["C4", "Clear"])
+  tab.visit("/#4/4_C4:4_end")
+  expect tab.is_visible("From a link.") and question(tab) == [] and stuck(tab) == "C1"
+}
+
+test "a Clear that needs no question doesn't erase work that this tab hasn't heard of" {
+  tab = open_tab("/")
+  tab.click("Edit the tune")
+  tab.store(:local, "tunes", `{"by_name":{"disguise":"4/4 C4:4 D4:4"}}`, is_heard: false)
+  tab.click("Clear")
+  tab.reload()
+  expect stuck(tab) == "C1 D1"
+}

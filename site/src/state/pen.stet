@@ -97,3 +97,11 @@ pub action erase(how: Erasure) {
 
   desk.rewrite(erased(how, desk.choice, desk.tune))
 }
+
+// Another tab or a link can replace the tune while the question is open. A yes would then erase one
+// that nobody was asked about.
+task withdraw_question {
+  restart on desk.choice, desk.tune.notes, desk.tune.chords, desk.tune.bars
+
+  erase.stop()
+}
