@@ -8,6 +8,7 @@ import ./sound/synth { Synth }
 import ./views/editor { Editor }
 import ./views/link_question { LinkQuestion }
 import ./views/rack { Rack }
+import ./state/copier { BrowserCopier, Copier }
 import ./state/desk
 import ./state/drawer
 import ./views/toolbar { Toolbar }
@@ -18,7 +19,7 @@ import ./views/basin { Basin }
 import ./views/verdict { VerdictCard }
 import ./views/water { WaterControls }
 
-with Speaker = Synth {}
+with Speaker = Synth {}, Copier = BrowserCopier {}
 
 // Without a yes, Clear and Restore erase only an empty envelope or what the page came with.
 claim before erased(_, choice, tune) {

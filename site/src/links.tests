@@ -1,6 +1,7 @@
 import test_tabs { css, open_blank_tab, open_tab }
 import ./helpers { SilentSpeaker, click_each, open_own_tune, stuck }
 import ./sound/speaker { Speaker }
+import ./state/copier { Copier }
 
 with test_tabs, Speaker = SilentSpeaker {}
 
@@ -12,6 +13,21 @@ test "a link carries the tune, its chords and its glue to someone else" {
   friend = open_tab("/#{link.cut('#').1 else ""}", browser: "friend")
   expect stuck(friend) == stuck(tab) and friend.is_visible("Stamp 6, G♯4, glued")
   expect friend.texts(css(".postmark")) == ["C", "F", "C", "Dm", "C", "G7", "C"]
+}
+
+data RefusingCopier {}
+
+RefusingCopier is Copier {
+  fn write(self, _text: Str) -> Copier.write { :refused }
+}
+
+test "a link that the browser wouldn't copy isn't said to be copied"
+    with Copier = RefusingCopier {} {
+  tab = open_tab("/")
+  tab.click("Copy a link")
+  expect tab.is_visible("This browser wouldn't copy the link.")
+  expect tab.attribute(css(".toast"), "data-kind") == "error"
+  expect not tab.screen().contains("copied") and tab.copied() is none
 }
 
 test "changes to a tune from a link survive a reload" {

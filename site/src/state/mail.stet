@@ -4,6 +4,7 @@ import router
 import widgets/toasts
 import ../music/notation
 import ../music/tune { Tune }
+import ./copier { Copier }
 import ./desk
 import ./drawer
 
@@ -16,7 +17,7 @@ pub action copy_link() {
   // Neither a space nor a second # would survive in an address.
   packed = notation.write(desk.tune).replace(" ", "_").replace("#", "~")
   link = "{window.location.origin}{window.location.pathname}#{packed}_end"
-  if await Clipboard.write(link) {
+  if await Copier.write(link) is :copied {
     toasts.show("The link is copied, with your glue in it.", kind: :success)
   } else {
     toasts.show("This browser wouldn't copy the link.", kind: :error)
