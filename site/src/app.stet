@@ -26,7 +26,9 @@ claim before erased(_, choice, tune) {
   original = choice.original()
   dialog.confirm returned true
     or (tune.notes.is_empty() and tune.chords.is_empty())
-    or (tune.notes == original.notes and tune.chords == original.chords and tune.bars == original.bars)
+    or (tune.notes == original.notes
+      and tune.chords == original.chords
+      and tune.bars == original.bars)
 }
 
 task reopen { desk.open(drawer.last_choice()) }

@@ -2,9 +2,9 @@
 import ../music/samples { Choice }
 import ../music/tune { Tune }
 
-pub table Erasure | question: Str | yes: Str {
-  clear | "Clear this envelope?" | "Clear it"
-  restore | "Restore the original?" | "Restore it"
+pub table Erasure | question: Str           | yes: Str {
+  clear           | "Clear this envelope?"  | "Clear it"
+  restore         | "Restore the original?" | "Restore it"
 }
 
 pub fn erased(how: Erasure, choice: Choice, tune: Tune) -> Tune {

@@ -91,7 +91,13 @@ pub action erase(how: Erasure) {
   skip if running
 
   if has_work(desk.choice, desk.tune) {
-    is_agreed = await dialog.confirm(how.question, detail: loss(how, desk.tune), accept: how.yes, decline: "Keep mine", is_destructive: true)
+    is_agreed = await dialog.confirm(
+      how.question,
+      detail: loss(how, desk.tune),
+      accept: how.yes,
+      decline: "Keep mine",
+      is_destructive: true,
+    )
     if not is_agreed { return }
   }
 
