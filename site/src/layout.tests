@@ -31,3 +31,13 @@ test "on a phone, the envelope follows the writing" {
   wait(1s)
   expect is_on_phone(tab, "Go to the end")
 }
+
+test "a long floating stamp's outline tilts with it, and stays close all round" {
+  tab = open_tab("/#4/4_(C)_E4:1_D4:1_C4:1_end")
+  click_each(tab, ["Stamp 2, D4", "Raise the water"])
+  outer = tab.bounding_box(css(".floating .ring"))
+  inner = tab.bounding_box(css(".floating .paper"))
+  (left, top) = (inner.x - outer.x, inner.y - outer.y)
+  gaps = [left, top, outer.width - inner.width - left, outer.height - inner.height - top]
+  expect gaps.all(gap => 2.0 < gap < 6.0)
+}

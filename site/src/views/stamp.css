@@ -26,10 +26,12 @@
   mask:
     radial-gradient(circle, transparent 1.7px, black 2.2px) -3.5px -3.5px / 7px 7px round,
     linear-gradient(black 0 0) content-box;
-  transition: rotate var(--drift);
 }
 
-.floating .paper {
+/* This tilts the paper and its ring as one. The paper's mask would hide a ring of its own. */
+.bobber { position: relative; display: block; width: 100%; height: 100%; transition: rotate var(--drift) }
+
+.floating .bobber {
   rotate: calc(var(--sway) * 13deg);
   animation: bob calc(2.2s + var(--sway) * 0.5s) ease-in-out infinite alternate;
 }
@@ -63,16 +65,14 @@
 .stamp.served { z-index: 1 }
 .stamp[aria-pressed="true"] { z-index: 2 }
 
-.stamp[aria-pressed="true"]::before, .stamp.served::before {
-  content: "";
+.ring {
   position: absolute;
   inset: -4px -3px;
   border: 2.5px solid #1d2b3f;
   border-radius: 6px;
 }
 
-.stamp.served::before { border: 2px dashed #1d2b3f }
-.stamp.floating::before { inset: -4px -4px -10px; rotate: calc(var(--sway) * 13deg - 2deg) }
+.served .ring { border: 2px dashed #1d2b3f }
 
 .stamp.glued::after {
   content: "";

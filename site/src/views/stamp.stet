@@ -9,6 +9,8 @@ pub view StampButton(written: Stamp, stuck: Stamp?, layout: Layout) {
   shown = stuck else written
   pitch = written.note.pitch
   state = if stuck is none { ", floating" } else if written.note.is_glued { ", glued" } else { "" }
+  is_tapped = desk.selected == written.id
+  is_served = desk.verdict?.served.has(written.id) else false
 
   <button
     class="plain stamp"
@@ -17,8 +19,8 @@ pub view StampButton(written: Stamp, stuck: Stamp?, layout: Layout) {
       stuck is some(it) and player.playhead is some(tick) and it.start <= tick < it.end
     }
     class.glued={written.note.is_glued}
-    class.served={desk.verdict?.served.has(written.id) else false}
-    aria-pressed={desk.selected == written.id}
+    class.served={is_served}
+    aria-pressed={is_tapped}
     id="stamp-{written.id}"
     aria-label="Stamp {written.id + 1}, {pitch?.label() else "rest"}{state}"
     data-letter={pitch?.name.letter.name else "rest"}
@@ -28,10 +30,13 @@ pub view StampButton(written: Stamp, stuck: Stamp?, layout: Layout) {
     style.--sway={sway(written.id)}
     on.click={tap(written)}
   >
-    <span class="paper">
-      <span class="face">
-        <b>{pitch?.name.label() else "–"}</b>
-        <small>{postage(shown.ticks())}</small>
+    <span class="bobber">
+      if is_tapped or is_served { <span class="ring"></span> }
+      <span class="paper">
+        <span class="face">
+          <b>{pitch?.name.label() else "–"}</b>
+          <small>{postage(shown.ticks())}</small>
+        </span>
       </span>
     </span>
   </button>
