@@ -28,7 +28,8 @@ claim before erased(_, choice, tune) {
     or (tune.notes.is_empty() and tune.chords.is_empty())
     or (tune.notes == original.notes
       and tune.chords == original.chords
-      and tune.bars == original.bars)
+      and tune.bars == original.bars
+      and tune.key == original.key)
 }
 
 task reopen { desk.open(drawer.last_choice()) }

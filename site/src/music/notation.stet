@@ -1,18 +1,20 @@
 // A tune as a line of text, which is how the samples are written and how tunes are saved and
 // shared:
 //
-//     3/4 tempo=96 pickup=4 G4:4 | (C) C5:4. D5:8! r:4 | (G7) (C+8) B4:2.
+//     3/4 tempo=96 pickup=4 key=C G4:4 | (C) C5:4. D5:8! r:4 | (G7) (C+8) B4:2.
 //
 // A note is a pitch, or r for a rest, and then a length. A `!` glues it. A chord begins with the
 // next note, or a number of ticks after that. Bar lines are only there for the reader.
 import ./chord { Chord, Quality }
 import ./pitch { Accidental, Letter, Name, Octave, Pitch }
 import ./rhythm { Length, Meter }
+import ./scale { Key, Mode }
 import ./tune { Note, Tempo, Tune, max_notes }
 
 pub fn write(tune: Tune) -> Text {
   var text = "{tune.bars.meter.label} tempo={tune.tempo}", start = 0
   if tune.bars.pickup is some(pickup) { text += " pickup={pickup.code}" }
+  if tune.key is some(key) { text += " key={write_name(key.tonic)}{key.mode.suffix}" }
   for note in tune.notes {
     text += write_chords(tune, start, start + note.length.ticks)
     text += " {write_note(note)}"
@@ -51,6 +53,8 @@ pub fn parse(text: Str) -> Tune? {
       tune.tempo = try Tempo.of(try tempo.to_int())
     } else if word.strip_prefix("pickup=") is some(pickup) {
       tune.bars.pickup = try parse_length(pickup)
+    } else if word.strip_prefix("key=") is some(key) {
+      tune.key = try parse_key(key)
     } else if word.strip_prefix("(")?.strip_suffix(")") is some(change) {
       (symbol, delay) = change.cut('+')
       ticks_later = try u16.of(try (delay else "0").to_int())
@@ -76,6 +80,11 @@ fn parse_note(word: Str) -> Note? {
 fn parse_chord(symbol: Str) -> Chord? {
   (root, suffix) = try parse_name(symbol)
   Chord { root, quality: try Quality.all.first_where(quality => quality.suffix == suffix) }
+}
+
+fn parse_key(symbol: Str) -> Key? {
+  (tonic, suffix) = try parse_name(symbol)
+  Key { tonic, mode: try Mode.all.first_where(mode => mode.suffix == suffix) }
 }
 
 fn parse_length(code: Str) -> Length? { Length.all.first_where(length => length.code == code) }

@@ -32,3 +32,7 @@ expect parse("") is none
 expect parse("5/4 C4:4") is none
 expect parse("4/4" + " C4:4".repeat(200)) is not none
 expect parse("4/4" + " C4:4".repeat(201)) is none
+
+expect written("4/4 key=F#m").key?.label() == "F♯ minor"
+expect written("4/4 (C) C4:4").key is none
+expect parse("4/4 key={each("", "H", "C7")}") is none

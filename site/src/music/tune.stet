@@ -1,6 +1,7 @@
 import ./chord { Chord }
 import ./pitch { Pitch }
 import ./rhythm { Bars, Length }
+import ./scale { Key }
 
 // Every edit soaks the whole tune again, and a link can come from anyone, so there's a limit.
 pub const max_notes = 200
@@ -17,6 +18,7 @@ pub data Tune {
   chords: Map<Int, Chord> = Map(),
   bars: Bars = Bars {},
   tempo: Tempo = 96,
+  key: Key? = none,
 }
 
 pub fn Tune.ticks(self) -> Int { @notes.sum(note => note.length.ticks) }

@@ -107,7 +107,7 @@ pub action erase(how: Erasure) {
 // Another tab or a link can replace the tune while the question is open. A yes would then erase one
 // that nobody was asked about.
 task withdraw_question {
-  restart on desk.choice, desk.tune.notes, desk.tune.chords, desk.tune.bars
+  restart on desk.choice, desk.tune.notes, desk.tune.chords, desk.tune.bars, desk.tune.key
 
   erase.stop()
 }

@@ -1,0 +1,47 @@
+// A key, and where a note or a chord stands in its scale.
+import ./chord { Chord }
+import ./pitch { Accidental, Name, twelve_names }
+
+// The minor scale is the natural one.
+pub table Mode | suffix: Str | semitones: [Int] {
+  major        | ""          | [0, 2, 4, 5, 7, 9, 11]
+  minor        | "m"         | [0, 2, 3, 5, 7, 8, 10]
+}
+
+pub data Key { tonic: Name, mode: Mode = :major }
+
+// `shift` is how many semitones it lies above the scale's own note.
+pub data Degree { number: Int where 1 <= it <= 7, shift: Int = 0 }
+
+const numerals: List<Text> = ["I", "II", "III", "IV", "V", "VI", "VII"]
+
+pub fn Key.label(self) -> Text { "{@tonic.label()} {@mode.name}" }
+
+// Major and then minor, on each root that a chord can be given.
+pub fn all_keys() -> List<Key> {
+  flats = twelve_names(:flat).filter(name => name.accidental == :flat)
+  tonics = (twelve_names(:sharp) + flats).sorted_by(name => name.semitone())
+  Mode.all.flat_map(mode => tonics.map(tonic => Key { tonic, mode }))
+}
+
+// This goes by sound if it can, since someone who means B♭ may well enter A♯, and else by letter.
+pub fn Key.degree_of(self, name: Name) -> Degree {
+  above = (name.semitone() - @tonic.semitone()).floor_mod(12)
+  if @mode.semitones.find(above) is some(step) { return Degree { number: step + 1 } }
+  letters = (Int(name.letter) - Int(@tonic.letter)).floor_mod(7)
+  Degree { number: letters + 1, shift: (above - @mode.semitones[letters] + 6).floor_mod(12) - 6 }
+}
+
+pub fn Key.numeral_of(self, chord: Chord) -> Text {
+  degree = @degree_of(chord.root)
+  upper = numerals[degree.number - 1]
+  numeral = if chord.quality.third == 3 { upper.lower_ascii() } else { upper }
+  "{degree.signs()}{numeral}{chord.quality.figure}"
+}
+
+pub fn Degree.label(self) -> Text { "{@signs()}{@number}" }
+
+fn Degree.signs(self) -> Text {
+  accidental: Accidental = if @shift < 0 { :flat } else { :sharp }
+  accidental.sign.repeat(@shift.abs())
+}
