@@ -105,6 +105,16 @@ test "the question goes if another tab changes the tune, and stays for a change 
   expect question(first) == ["Clear this envelope?", "Its 2 stamps would be lost."]
 }
 
+test "the question goes if another tab changes just the key" {
+  first = open_own_tune()
+  click_each(first, ["C4", "Clear"])
+  second = open_tab("/")
+  second.click("Edit the tune")
+  second.type("Key", "F major")
+  wait(1s)
+  expect question(first) == [] and stuck(first) == "C1"
+}
+
 test "the question goes if a link opens another envelope, even with the same tune in it" {
   tab = open_own_tune()
   click_each(tab, ["C4", "Clear"])

@@ -17,11 +17,16 @@ pub fn open_own_tune() -> BrowserTab {
   tab
 }
 
+pub fn open_tune(notation: Str) -> BrowserTab {
+  open_tab("/#{notation.replace(" ", "_").replace("#", "~")}_end")
+}
+
 pub fn click_each(tab: BrowserTab, labels: [Str]) {
   for label in labels { tab.click(label) }
 }
 
 // The name and value on each stamp that isn't floating.
 pub fn stuck(tab: BrowserTab) -> Text {
-  tab.texts(css(".stamp:not(.floating)")).map(face => face.replace(" ", "")).join(" ")
+  printed = tab.texts(css(".stamp:not(.floating) b, .stamp:not(.floating) small"))
+  List.filled_by(printed.size / 2, i => "{printed[2 * i]}{printed[2 * i + 1]}").join(" ")
 }

@@ -48,6 +48,7 @@ test "a key that's meant for a control never changes the melody" {
     ("Tempo", "up down down left right home end"),
     ("Meter", "down up 3 6"),
     ("Pickup", "down down up e"),
+    ("Key", "down d g up"),
     ("Root A", "a b g r up down down backspace"),
   )
   tab = open_own_tune()

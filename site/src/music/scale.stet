@@ -17,11 +17,14 @@ const numerals: List<Text> = ["I", "II", "III", "IV", "V", "VI", "VII"]
 
 pub fn Key.label(self) -> Text { "{@tonic.label()} {@mode.name}" }
 
-// Major and then minor, on each root that a chord can be given.
-pub fn all_keys() -> List<Key> {
+// Major and then minor, on each root that a chord can be given. A link can bring another, such
+// as C♭ major, which is offered for as long as it's the `present` one.
+pub fn keys_to_offer(present: Key?) -> List<Key> {
   flats = twelve_names(:flat).filter(name => name.accidental == :flat)
   tonics = (twelve_names(:sharp) + flats).sorted_by(name => name.semitone())
-  Mode.all.flat_map(mode => tonics.map(tonic => Key { tonic, mode }))
+  var keys = Mode.all.flat_map(mode => tonics.map(tonic => Key { tonic, mode }))
+  if present is some(key) and not keys.has(key) { keys.push(key) }
+  keys
 }
 
 // This goes by sound if it can, since someone who means B♭ may well enter A♯, and else by letter.

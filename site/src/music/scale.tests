@@ -31,4 +31,4 @@ test "a degree always tells how its note sounds" (key: Key, name: Name) {
   expect (sound - name.semitone()).floor_mod(12) == 0
 }
 
-expect Set.of(all_keys()).size == 2 * 17
+expect Set.of(keys_to_offer(none)).size == 2 * 17

@@ -5,6 +5,7 @@ import ../music/chord { Chord }
 import ../music/editing { nearest_pitch, resized, transposed }
 import ../music/pitch { Accidental, Letter, Name, Pitch }
 import ../music/rhythm { Bars, Length }
+import ../music/scale { Key }
 import ../music/tune { Note, Tune, max_notes }
 import ../rules/erasure { Erasure, erased, has_work, loss }
 import ./desk
@@ -86,6 +87,8 @@ pub fn set_chord(tick: Int, chord: Chord?) {
 }
 
 pub fn set_bars(bars: Bars) { desk.rewrite(Tune { ..desk.tune, bars }) }
+
+pub fn set_key(key: Key?) { desk.rewrite(Tune { ..desk.tune, key }) }
 
 pub action erase(how: Erasure) {
   skip if running

@@ -1,7 +1,8 @@
 /* Heights are measured down from the rim. The envelope rests on the water until that rises. */
 .basin {
-  --height: 440px;
-  --envelope-height: 256px;
+  --degree-room: 0px;
+  --height: calc(var(--envelope-height) + 184px);
+  --envelope-height: calc(256px + var(--degree-room));
   --envelope-top: 62px;
   --surface: calc(var(--envelope-top) + var(--envelope-height) - 8px);
   --drift: 1.1s cubic-bezier(0.4, 0, 0.2, 1);
@@ -18,7 +19,8 @@
   transition: height 0.4s;
 }
 
-.basin.shallow { --height: 350px }
+.basin.shallow { --height: calc(var(--envelope-height) + 94px) }
+.basin.keyed { --degree-room: 18px }
 
 .basin.wet {
   --envelope-top: 172px;

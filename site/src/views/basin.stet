@@ -15,6 +15,7 @@ pub view Basin() {
   <section
     class="basin"
     class.shallow={desk.is_writing}
+    class.keyed={desk.tune.key is not none}
     class.wet={desk.depth > 0}
     aria-label="Basin"
     style.--fullness={@fullness}

@@ -2,6 +2,7 @@ import icons { Icon }
 import ../music/editing { pickups_for, with_meter }
 import ../music/pitch { Accidental }
 import ../music/rhythm { Bars, Length, Meter }
+import ../music/scale { keys_to_offer }
 import ../state/desk
 import ../state/pen { Nudge }
 import ./length_sign { LengthSign }
@@ -79,7 +80,21 @@ view BarTools() {
         <option value={length.name}>"Pickup: {length.label}"</option>
       }
     </select>
+    <KeyChoice/>
   </div>
+}
+
+view KeyChoice() {
+  live keys = keys_to_offer(desk.tune.key)
+
+  <select
+    aria-label="Key"
+    value={desk.tune.key?.label() else ""}
+    on.change={pen.set_key(@keys.first_where(it => it.label() == value))}
+  >
+    <option value="">"No key"</option>
+    for label in @keys.map(it => it.label()) { <option value={label}>{label}</option> }
+  </select>
 }
 
 view HistoryTools() {

@@ -1,5 +1,5 @@
 .envelope {
-  --stamp-height: 56px;
+  --stamp-height: calc(56px + var(--degree-room));
   --pitch-room: 112px;
   position: relative;
   top: var(--envelope-top);
@@ -35,7 +35,7 @@
 .bar-line {
   position: absolute;
   top: 4px;
-  height: 182px;
+  height: calc(182px + var(--degree-room));
   padding-left: 4px;
   border-left: 1px solid #8a6d3b55;
   color: #76603a;

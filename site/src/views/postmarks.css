@@ -8,8 +8,12 @@
   border-radius: 22px;
   color: #3a3550;
   font: 700 15px var(--font-heading);
+  text-align: center;
   rotate: -9deg;
 }
+
+.postmark b { font-weight: inherit; line-height: 1 }
+.numeral { color: #8f2730; font-size: 13px; line-height: 1 }
 
 span.postmark, .slot { position: absolute; bottom: 5px }
 .washed { opacity: 0.3; filter: blur(1px) }

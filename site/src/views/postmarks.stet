@@ -14,9 +14,14 @@ pub view Postmarks(layout: Layout) {
       class.washed={not desk.washed_tune.chords.has(tick)}
       style.left="{layout.across(tick)}%"
     >
-      {chord.label()}
+      <ChordName chord={chord}/>
     </span>
   }
+}
+
+view ChordName(chord: Chord) {
+  <b>{chord.label()}</b>
+  if desk.tune.key is some(key) { <span class="numeral">{key.numeral_of(chord)}</span> }
 }
 
 // There's a slot on each beat. A chord that a new meter has left between beats keeps its slot too.
@@ -40,9 +45,12 @@ view ChordSlot(tick: Int, chord: Chord?) {
   <menus.Popover
     class={if chord is none { "plain vacant" } else { "plain postmark" }}
     aria-label="{chord?.label() else "Add a"} chord at {place}"
+    aria-description={if chord is some(it) { desk.tune.key?.numeral_of(it) } else { none }}
     popup_label="Chord at {place}"
   >
-    view label() { {chord?.label() else "+"} }
+    view label() {
+      if chord is some(it) { <ChordName chord={it}/> } else { "+" }
+    }
     <ChordPicker chord={chord} on.pick={pen.set_chord(tick, value)}/>
   </menus.Popover>
 }

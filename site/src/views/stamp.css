@@ -58,6 +58,17 @@
 .face b { font-size: clamp(11px, 66cqw, 23px); font-weight: 700 }
 .face small { color: inherit; font-size: clamp(11px, 60cqw, 13px) }
 
+/* It's printed in reverse, so that it isn't taken for the stamp's value. */
+.degree {
+  justify-self: center;
+  min-width: min(17px, 100cqw);
+  padding: 1px min(3px, 4cqw);
+  border-radius: 9px;
+  background: #fffaf0;
+  color: var(--ink);
+  font: 700 clamp(11px, 55cqw, 13px) / 15px var(--font-sans);
+}
+
 @keyframes bob {
   to { transform: translateY(6px) rotate(-5deg) }
 }

@@ -9,6 +9,7 @@ pub view StampButton(written: Stamp, stuck: Stamp?, layout: Layout) {
   shown = stuck else written
   pitch = written.note.pitch
   state = if stuck is none { ", floating" } else if written.note.is_glued { ", glued" } else { "" }
+  degree = if pitch is some(it) { desk.tune.key?.degree_of(it.name).label() } else { none }
   is_tapped = desk.selected == written.id
   is_served = desk.verdict?.served.has(written.id) else false
 
@@ -23,6 +24,7 @@ pub view StampButton(written: Stamp, stuck: Stamp?, layout: Layout) {
     aria-pressed={is_tapped}
     id="stamp-{written.id}"
     aria-label="Stamp {written.id + 1}, {pitch?.label() else "rest"}{state}"
+    aria-description={degree.map(it => "Degree {it}")}
     data-letter={pitch?.name.letter.name else "rest"}
     style.left="{layout.across(shown.start)}%"
     style.width="{layout.across(shown.ticks())}%"
@@ -34,6 +36,7 @@ pub view StampButton(written: Stamp, stuck: Stamp?, layout: Layout) {
       if is_tapped or is_served { <span class="ring"></span> }
       <span class="paper">
         <span class="face">
+          if degree is some(label) { <span class="degree">{label}</span> }
           <b>{pitch?.name.label() else "–"}</b>
           <small>{postage(shown.ticks())}</small>
         </span>
