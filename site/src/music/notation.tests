@@ -36,3 +36,10 @@ expect parse("4/4" + " C4:4".repeat(201)) is none
 expect written("4/4 key=F#m").key?.label() == "F♯ minor"
 expect written("4/4 (C) C4:4").key is none
 expect parse("4/4 key={each("", "H", "C7")}") is none
+
+test "a note can be marked, with or without glue, and a rest can't" {
+  notes = written("4/4 C4:4.; D4:4!; E4:4!").notes
+  expect notes.map(it => (it.is_marked, it.is_glued))
+    == [(true, false), (true, true), (false, true)]
+  expect parse("4/4 r:4;") is none
+}

@@ -6,8 +6,9 @@ import ./scale { Key }
 // Every edit soaks the whole tune again, and a link can come from anyone, so there's a limit.
 pub const max_notes = 200
 
-// A note with no pitch is a rest.
-pub data Note { pitch: Pitch?, length: Length, is_glued: Bool = false }
+// A note with no pitch is a rest. A mark says that a note closes its phrase.
+pub data Note { pitch: Pitch?, length: Length, is_glued: Bool = false, is_marked: Bool = false }
+  where pitch is not none or not is_marked
 
 // Quarter notes a minute.
 pub type Tempo = Int where 40 <= it <= 180
@@ -22,6 +23,9 @@ pub data Tune {
 }
 
 pub fn Tune.ticks(self) -> Int { @notes.sum(note => note.length.ticks) }
+
+// The position of the last note that's heard.
+pub fn Tune.last_note(self) -> Size? { @notes.find_last_where(note => note.pitch is not none) }
 
 pub fn Tune.matches_but_for_tempo(self, other: Tune) -> Bool {
   self == Tune { ..other, tempo: @tempo }

@@ -2,6 +2,7 @@
 import ../music/chord { Chord }
 import ../music/rhythm { Bars }
 import ../music/tune { Note, Tune, regions_are_in_order }
+import ./cadence { Role }
 import ./pushing { Push, is_pushed_to, pushed }
 
 // A note on the envelope. Its id is its position in the written tune. Its chord and its region are
@@ -13,11 +14,18 @@ pub data Stamp {
   chord: Chord?,
   region: Int,
   push: Push = 0,
+  // How many phrases have closed before it.
+  phrase: Int = 0,
+  role: Role? = none,
   start: Int,
   end: Int,
 }
 
 pub fn Stamp.ticks(self) -> Int { @end - @start }
+
+pub fn Stamp.is_cadence_note(self) -> Bool { @role is not none }
+
+pub fn Stamp.is_closing(self) -> Bool { @role is some(:closing(_)) }
 
 // Where it's judged to begin. It's drawn and heard from `start`.
 pub fn Stamp.judged_start(self) -> Int { @start + @push }
@@ -66,7 +74,7 @@ pub spec fn no_note_overreaches(level: Level) -> Bool {
   }
 }
 
-// The tune as it was written.
+// The tune as it was written, before its phrases have been found.
 pub fn Level.dry(tune: Tune) -> Level {
   claim result.ticks == tune.ticks() and result.stamps.size == tune.notes.size
   claim every i, stamp in result.stamps {
@@ -102,6 +110,22 @@ pub fn Level.dry(tune: Tune) -> Level {
   }
 
   Level { stamps, ticks: start, bars: tune.bars }
+}
+
+// Gives each stamp its role, and the number of its phrase.
+pub fn Level.with_roles(self, roles: [Role?]) -> Level {
+  require roles.size == @stamps.size
+  claim result.ticks == @ticks and result.bars == @bars and result.stamps.size == @stamps.size
+  claim every at, stamp in result.stamps {
+    stamp == Stamp { ..@stamps[at], phrase: stamp.phrase, role: roles[at] }
+  }
+
+  stamps = List.filled_by(@stamps.size, at => {
+    phrase = roles[..at].count(role => role is some(:closing(_)))
+    Stamp { ..@stamps[at], phrase, role: roles[at] }
+  })
+
+  Level { stamps, ticks: @ticks, bars: @bars }
 }
 
 pub fn Level.has(self, id: Int) -> Bool { @stamps.any(stamp => stamp.id == id) }
