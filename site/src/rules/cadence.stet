@@ -17,6 +17,13 @@ pub table Cadence | title: Str            | in_prose: Str {
 // What makes a note a cadence note. A phrase can close with no cadence.
 pub type Role = closing(Cadence?) | approach(Cadence)
 
+pub fn Role.cadence(self) -> Cadence? {
+  match self {
+    :closing(cadence) => cadence
+    :approach(cadence) => cadence
+  }
+}
+
 // The tune as it was written, with its phrases and its cadence notes.
 pub fn phrased(tune: Tune) -> Level {
   dry = Level.dry(tune)

@@ -19,6 +19,8 @@ pub table Figure      | title: Str {
   chord_note          | "Lesser chord note"
   lesser              | "Lesser note"
   main                | "Main note"
+  approach            | "Approach note"
+  closing             | "Closing note"
 }
 
 pub fn figure_of(level: Level, at: Size) -> Figure {
@@ -26,6 +28,10 @@ pub fn figure_of(level: Level, at: Size) -> Figure {
 
   stamp = level.stamps[at]
   if stamp.note.pitch is none { return :rest }
+  if stamp.is_cadence_note() {
+    return if stamp.is_closing() { :closing } else { :approach }
+  }
+
   if is_passing(level, at) { return :passing }
   if leader_of(level, at) == at { return :main }
   if is_neighbor(level, at) { return :neighbor }
@@ -68,7 +74,7 @@ pub fn served_by(level: Level, at: Size) -> List<Size> {
   claim is_true_of(figure_of(level, at), level, at, result)
 
   match figure_of(level, at) {
-    :rest | :main => []
+    :rest | :main | :approach | :closing => []
     :passing => {
       (from, to) = connected_by(level, at)
       [from, to]
@@ -93,6 +99,8 @@ spec fn is_true_of(figure: Figure, level: Level, at: Size, served: [Size]) -> Bo
   match figure {
     :rest => served.is_empty() and stamps[at].note.pitch is none
     :main => served.is_empty() and is_main(level, at)
+    :approach => served.is_empty() and stamps[at].role is some(:approach(_))
+    :closing => served.is_empty() and stamps[at].is_closing()
     :passing => served.size == 2 and connects(level, served[0], at, served[1])
     :neighbor => served.size == 2
       and served[0] == at - 1

@@ -13,17 +13,17 @@ pub fn grip_of(level: Level, at: Size) -> Int {
   strength_of(level, at).total()
 }
 
-// The note that stands for this one's region: a glued note if there is one, or else the firmest.
-// The earliest wins a tie. A glued rest gets no priority, or it would silence its whole bar.
+// The note that stands for this one's region: the firmest of those with the highest priority.
+// The earliest wins a tie.
 pub fn leader_of(level: Level, at: Size) -> Size {
   require at < level.stamps.size
   claim result < level.stamps.size and level.stamps[result].region == level.stamps[at].region
   claim is_main(level, result)
 
-  var leader = at, best = (false, -1)
+  var leader = at, best = (0, -1)
   for other, stamp in level.stamps {
-    invariant (best == (false, -1) and other <= at)
-      or (leader < other and best == (is_glued_note(level.stamps[leader]), grip_of(level, leader)))
+    invariant (best == (0, -1) and other <= at)
+      or (leader < other and best == (priority(level.stamps[leader]), grip_of(level, leader)))
     invariant every seen in 0..other {
       if level.stamps[seen].region == level.stamps[at].region {
         best.1 >= 0 and (seen == leader or outranks(level, leader, seen))
@@ -31,11 +31,17 @@ pub fn leader_of(level: Level, at: Size) -> Size {
     }
 
     if stamp.region != level.stamps[at].region { continue }
-    rank = (stamp.note.is_glued and stamp.note.pitch is not none, grip_of(level, other))
+    rank = (priority(stamp), grip_of(level, other))
     if rank > best { (leader, best) = (other, rank) }
   }
 
   leader
+}
+
+// A glued rest gets no priority, or it would silence its whole bar.
+fn priority(stamp: Stamp) -> Int {
+  if stamp.note.is_glued and stamp.note.pitch is not none { return 2 }
+  if stamp.is_cadence_note() { 1 } else { 0 }
 }
 
 // Whether this stamp comes ahead of every other in its region.
@@ -48,6 +54,10 @@ pub spec fn is_main(level: Level, at: Size) -> Bool {
 spec fn outranks(level: Level, at: Size, other: Size) -> Bool {
   (stamp, rival) = (level.stamps[at], level.stamps[other])
   if is_glued_note(stamp) != is_glued_note(rival) { return is_glued_note(stamp) }
+  if not is_glued_note(stamp) and stamp.is_cadence_note() != rival.is_cadence_note() {
+    return stamp.is_cadence_note()
+  }
+
   if grip_of(level, at) == grip_of(level, other) { return at < other }
   grip_of(level, at) > grip_of(level, other)
 }
@@ -59,13 +69,15 @@ pub fn can_lift(level: Level, at: Size) -> Bool {
   require at < level.stamps.size
   claim result == not is_anchored(level, at)
 
-  if level.stamps[at].note.is_glued { return false }
+  if level.stamps[at].note.is_glued or level.stamps[at].is_cadence_note() { return false }
   is_passing(level, at) or leader_of(level, at) != at
 }
 
-// Whether this stamp is glued, or is a main note that doesn't pass.
+// Whether this stamp is glued, is a cadence note, or is a main note that doesn't pass.
 pub spec fn is_anchored(level: Level, at: Size) -> Bool {
-  level.stamps[at].note.is_glued or (is_main(level, at) and not is_passing(level, at))
+  level.stamps[at].note.is_glued
+    or level.stamps[at].is_cadence_note()
+    or (is_main(level, at) and not is_passing(level, at))
 }
 
 // The grip of the notes that will leave next, or none for a skeleton.

@@ -2,6 +2,7 @@ import random
 import ../music/chord { Chord, Quality }
 import ../music/pitch { Letter, Name, Pitch }
 import ../music/rhythm { Bars, Length, Meter }
+import ../music/scale { Key }
 import ../music/tune { Note, Tune }
 import ./level { Level }
 
@@ -54,6 +55,24 @@ pub fn syncopate(seed: Int) -> Tune {
     root = Name { letter: Letter.all[dice.below(7)] }
     chord = Chord { root, quality: Quality.all[dice.below(6)] }
     if dice.below(3) == 0 { tune.chords[start + dice.below(5)] = chord }
+    start += note.length.ticks
+  }
+
+  tune
+}
+
+// A syncopated tune in C, with a few marks, and mostly with chords that can make a cadence.
+pub fn punctuate(seed: Int) -> Tune {
+  var dice = random.new(seed + 1), start = 0
+  var tune = Tune { ..improvise(seed), chords: Map(), key: Key { tonic: Name { letter: :c } } }
+  for edit note in tune.notes {
+    root = Name {
+      letter: [Letter.c, Letter.c, Letter.g, Letter.g, Letter.f, Letter.a][dice.below(6)],
+    }
+
+    chord = Chord { root, quality: Quality.all.get(dice.below(12)) else Quality.dominant }
+    if dice.below(3) == 0 { tune.chords[start + dice.below(4)] = chord }
+    note = Note { ..note, is_marked: note.pitch is not none and dice.below(6) == 0 }
     start += note.length.ticks
   }
 

@@ -14,13 +14,16 @@ pub fn is_stepped_through(level: Level, at: Int) -> Bool {
 }
 
 // A note passes if the tune steps through it in one direction, and it's weaker than the notes on
-// both sides. If it clashes with its chord, one side will do, so that two can pass in a row.
+// both sides. If it clashes with its chord, one side will do, so that two can pass in a row. A
+// cadence note never does.
 pub fn is_passing(level: Level, at: Size) -> Bool {
   claim if result {
-    0 < at < level.stamps.size - 1 and is_stepped_through(level, at)
+    0 < at < level.stamps.size - 1
+      and is_stepped_through(level, at)
+      and not level.stamps[at].is_cadence_note()
   }
 
-  if not is_stepped_through(level, at) { return false }
+  if not is_stepped_through(level, at) or level.stamps[at].is_cadence_note() { return false }
   own = strength_of(level, at).total()
   (before, after) = (strength_of(level, at - 1).total(), strength_of(level, at + 1).total())
   if clashes(level.stamps[at]) and own < max(before, after) { return true }
@@ -56,6 +59,7 @@ pub spec fn connects(level: Level, from: Size, at: Size, to: Size) -> Bool {
 // However the points are tuned, these textbook cases have to be recognized.
 pub proof fn textbook_cases_pass(level: Level, at: Size) {
   require 0 < at < level.stamps.size - 1 and is_stepped_through(level, at)
+  require not level.stamps[at].is_cadence_note()
 
   spec stamps = level.stamps
   spec own = strength_of(level, at).total()

@@ -1,12 +1,13 @@
 // Soaks a tune down to its skeleton. The rules that the page promises are claimed here.
 import ../music/tune { Tune }
+import ./cadence { phrased }
 import ./grip { can_lift, grip_of, is_anchored, is_main, leader_of, loosest_grip }
 import ./level { Level, fills, no_note_overreaches, shares_out_gaps }
 import ./passing { connected_by, is_passing }
 
 // Returns every level, from the tune as written to its skeleton.
 pub fn soak(tune: Tune) -> List<Level> {
-  claim result.size > 0 and result[0] == Level.dry(tune)
+  claim result.size > 0 and result[0] == phrased(tune)
   claim every level in result { fills(level.stamps, tune.ticks()) }
   claim every level in result { no_note_overreaches(level) }
   claim every depth in 1..result.size { follows(result[depth], result[depth - 1]) }
@@ -15,7 +16,7 @@ pub fn soak(tune: Tune) -> List<Level> {
   claim terminates
   claim never panics
 
-  var levels: List<Level> = [Level.dry(tune)]
+  var levels: List<Level> = [phrased(tune)]
   loop {
     decreases levels[levels.size - 1].stamps.size
 
@@ -35,7 +36,7 @@ fn wash(level: Level) -> Level? {
     grip_of(level, at) > loosest or not can_lift(level, at)
   })
 
-  // Something stays, since the first note never passes, and its main note is glued or no looser.
+  // Something stays, since the first note never passes, and its main note is held or no looser.
   prove stays[leader_of(level, 0)]
 
   level.keeping(stays)
@@ -50,6 +51,7 @@ spec fn follows(deeper: Level, level: Level) -> Bool {
     and loosest_notes_leave_first(deeper, level)
     and only_the_loosest_leave(deeper, level)
     and glue_holds(deeper, level)
+    and cadences_hold(deeper, level)
     and main_notes_stay(deeper, level)
 }
 
@@ -98,6 +100,12 @@ spec fn glue_holds(deeper: Level, level: Level) -> Bool {
   }
 }
 
+spec fn cadences_hold(deeper: Level, level: Level) -> Bool {
+  every stamp in level.stamps {
+    if stamp.is_cadence_note() { deeper.has(stamp.id) }
+  }
+}
+
 spec fn main_notes_stay(deeper: Level, level: Level) -> Bool {
   every at, stamp in level.stamps {
     if is_main(level, at) and not is_passing(level, at) { deeper.has(stamp.id) }
@@ -105,7 +113,9 @@ spec fn main_notes_stay(deeper: Level, level: Level) -> Bool {
 }
 
 spec fn is_skeleton(level: Level) -> Bool {
-  every at, stamp in level.stamps { stamp.note.is_glued or is_main(level, at) }
+  every at, stamp in level.stamps {
+    stamp.note.is_glued or stamp.is_cadence_note() or is_main(level, at)
+  }
 }
 
 spec fn has_only_glued_passing_notes(level: Level) -> Bool {

@@ -82,3 +82,16 @@ test "at every level, a pushed note is judged at its point and any other where i
 
   expect pushed > 1000
 }
+
+test "with a key, a cadence's notes don't pass" {
+  expect sketches("4/4 key=C (C) E4:2 (G7) D4:2 (C) C4:1") == ["E8 D8 C16"]
+  expect sketches("4/4 (C) E4:2 (G7) D4:2; (C) C4:1") == ["E8 D8 C16", "E16 C16"]
+}
+
+test "the approach note outlasts a firmer one, unless glue makes that the approach note" {
+  expect sketches("4/4 key=C (C) E4:1 (G7) G4:2 F4:4 D4:4 (C) C4:1")[1..]
+    == ["E16 G12 D4 C16", "E16 D16 C16"]
+  expect sketches("4/4 key=C (C) E4:1 (G7) G4:2! F4:4 D4:4 (C) C4:1").last() == "E16 G16 C16"
+}
+
+expect sketches("4/4 key=C (C) E4:2! G4:4 C4:4").last() == "E12 C4"

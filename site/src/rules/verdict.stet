@@ -99,9 +99,36 @@ fn story(level: Level, at: Size) -> Text {
     result.ends_with(advantage_over(level, at))
   }
 
+  // Whatever its figure, a note that gives way to a cadence note is told so.
+  claim if figure_of(level, at) is not (:rest | :passing) and yields_to_cadence(level, at) {
+    result.ends_with(advantage_over(level, at))
+  }
+
+  told = figure_story(level, at)
+  if figure_of(level, at) is :rest | :passing | :outsider | :chord_note | :lesser { return told }
+  if not yields_to_cadence(level, at) { return told }
+  leader = level.stamps[leader_of(level, at)]
+  "{told} The main note here is {name_of(leader)}, which {advantage_over(level, at)}"
+}
+
+// Whether a cadence note is preferred to this one, whichever of them is the firmer.
+fn yields_to_cadence(level: Level, at: Size) -> Bool {
+  require at < level.stamps.size
+
+  if level.stamps[at].note.is_glued or level.stamps[at].is_cadence_note() { return false }
+  level.stamps[leader_of(level, at)].is_cadence_note()
+}
+
+fn figure_story(level: Level, at: Size) -> Text {
+  require at < level.stamps.size
+  claim if figure_of(level, at) is :outsider | :chord_note | :lesser {
+    result.ends_with(advantage_over(level, at))
+  }
+
   stamp = level.stamps[at]
   served = served_by(level, at).map(other => name_of(level.stamps[other]))
   chord = "the {stamp.chord?.label() else ""} chord"
+  cadence = stamp.role?.cadence()?.in_prose else "no cadence"
   match figure_of(level, at) {
     :rest => "It's only a breath, so it has hardly any grip."
     :passing => "It merely fills in the steps from {served[0]} to {served[1]}."
@@ -117,6 +144,8 @@ fn story(level: Level, at: Size) -> Text {
     :lesser => "It gives way to {served[0]}, which {advantage_over(level, at)}"
     :main if stamp.note.is_glued => "You chose it to stand for this part of the tune."
     :main => "Nothing else in its bar and chord is stuck more firmly."
+    :approach => "It approaches its phrase's closing note, in {cadence}."
+    :closing => "It closes its phrase, with {cadence}."
   }
 }
 
@@ -131,10 +160,19 @@ fn advantage_over(level: Level, at: Size) -> Text {
     "holds on just as firmly and comes first." =>
       grip_of(level, winner) == grip_of(level, at) and winner < at
     "has your glue." => level.stamps[winner].note.is_glued and not level.stamps[at].note.is_glued
+    "belongs to the cadence." => level.stamps[winner].role?.cadence() is not none
+    "closes the phrase." => level.stamps[winner].is_closing()
     else => false
   }
 
+  claim (result is "belongs to the cadence." | "closes the phrase.") == yields_to_cadence(level, at)
+
   leader = leader_of(level, at)
+  if yields_to_cadence(level, at) {
+    has_cadence = level.stamps[leader].role?.cadence() is not none
+    return if has_cadence { "belongs to the cadence." } else { "closes the phrase." }
+  }
+
   if grip_of(level, leader) > grip_of(level, at) { return "holds on more firmly here." }
   if level.stamps[leader].note.is_glued != level.stamps[at].note.is_glued {
     return "has your glue."
@@ -150,6 +188,7 @@ fn fate(levels: [Level], depth: Int, last_stuck: Size, written: Stamp) -> Text {
     return "Your glue holds it down, however deep the water gets."
   }
 
+  if written.is_cadence_note() { return "It stays, however deep the water gets." }
   if last_stuck == levels.size - 1 { return "It's part of the skeleton." }
   if depth <= last_stuck { return "It will float off at level {last_stuck + 1}." }
   cover = levels[depth].stamp_at(written.judged_start()) else panic("a level has no gaps")

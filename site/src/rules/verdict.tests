@@ -1,5 +1,5 @@
 import ../music/notation { written }
-import ./helpers { improvise, pushed_to, syncopate }
+import ./helpers { improvise, punctuate, pushed_to, syncopate }
 import ./soak { soak }
 
 const tune = written("4/4 (C) C4:8 D4:8 E4:4 G4:4 r:4 | F4:4 E4:2.")
@@ -208,4 +208,42 @@ test "at every depth, just the pushed notes are said to come early, and each is 
       }
     }
   }
+}
+
+test "a cadence note is told its role, and a note that gives way to one is told why" {
+  (notes, id, expected) = each(
+    ("(G7) G4:2. D4:4 (C) C4:1", 0, "It belongs to the G7 chord, but D4 belongs to the cadence."),
+    ("(F) F4:1 (C) E4:1", 0, "It approaches its phrase's closing note, in a plagal cadence."),
+    ("(G) D4:1 (C) E4:1", 1, "It closes its phrase, with an imperfect authentic cadence."),
+    ("(G) G4:2! D4:2", 1, "It closes its phrase, with a half cadence."),
+    ("G4:2. D4:4; C4:1", 1, "It closes its phrase, with no cadence."),
+    ("G4:2. D4:4; C4:1", 0, "It gives way to D4, which closes the phrase."),
+    (
+      "(G) G4:1 G4:2. D4:4 (C) C4:1",
+      1,
+      "It only says G4 again. The main note here is D4, which belongs to the cadence.",
+    ),
+  )
+  expect dry_story("4/4 key=C {notes}", id) == expected
+}
+
+test "with cadences too, no verdict ranks a looser note as the firmer" {
+  var yielded = 0
+  for seed in 0..100 {
+    levels = soak(punctuate(seed))
+    for depth, level in levels {
+      verdicts = level.stamps.filter_map(stamp => verdict_on(levels, depth, stamp.id))
+      for own in verdicts {
+        rivals = verdicts.filter(it => it.stamp.region == own.stamp.region)
+        if own.story.contains("Nothing else") { expect rivals.all(it => it.grip <= own.grip) }
+        if own.story.contains("holds on more firmly") {
+          expect rivals.any(it => it.stamp.id == own.served[0] and it.grip > own.grip)
+        }
+
+        if own.story.contains("belongs to the cadence") { yielded += 1 }
+      }
+    }
+  }
+
+  expect yielded > 100
 }
