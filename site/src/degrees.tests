@@ -1,12 +1,8 @@
-import test_tabs { BrowserTab, css, open_tab }
-import ./helpers { SilentSpeaker, click_each, open_tune, stuck }
+import test_tabs { css, open_tab }
+import ./helpers { SilentSpeaker, analysis, click_each, open_tune, send_to_friend, stuck }
 import ./sound/speaker { Speaker }
 
 with test_tabs, Speaker = SilentSpeaker {}
-
-fn analysis(tab: BrowserTab) -> List<Text> {
-  [tab.texts(css(".degree")).join(" "), tab.texts(css(".numeral")).join(" ")]
-}
 
 test "a key puts degrees on the notes and numerals on the chords, and is saved and linked" {
   tab = open_tune("4/4 (F#m) A4:2 r:4 F4:4 (C#7) G#4:2 (G) G4:2")
@@ -18,9 +14,7 @@ test "a key puts degrees on the notes and numerals on the chords, and is saved a
   tab.reload()
   expect analysis(tab) == expected and stuck(tab) == "A2 –1 F1 G♯2 G2"
   expect tab.attribute("Stamp 1, A4", "aria-description") == "Degree 3"
-  tab.click("Copy a link")
-  link = tab.copied() else ""
-  expect analysis(open_tab("/#{link.cut('#').1 else ""}", browser: "friend")) == expected
+  expect analysis(send_to_friend(tab)) == expected
 }
 
 test "a link's odd key is shown in the editor, and one Undo brings it back" {

@@ -25,6 +25,18 @@ pub fn click_each(tab: BrowserTab, labels: [Str]) {
   for label in labels { tab.click(label) }
 }
 
+// Copies a link, and opens it in another browser.
+pub fn send_to_friend(tab: BrowserTab) -> BrowserTab {
+  tab.click("Copy a link")
+  link = tab.copied() else ""
+  open_tab("/#{link.cut('#').1 else ""}", browser: "friend")
+}
+
+// The degrees on the stamps, and the numerals on the postmarks.
+pub fn analysis(tab: BrowserTab) -> List<Text> {
+  [tab.texts(css(".degree")).join(" "), tab.texts(css(".numeral")).join(" ")]
+}
+
 // The name and value on each stamp that isn't floating.
 pub fn stuck(tab: BrowserTab) -> Text {
   printed = tab.texts(css(".stamp:not(.floating) b, .stamp:not(.floating) small"))

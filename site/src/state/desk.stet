@@ -2,7 +2,7 @@
 import extra/undo
 import widgets/toasts
 import ../music/samples { Choice }
-import ../music/tune { Tempo, Tune }
+import ../music/tune { Note, Tempo, Tune }
 import ../rules/depth { matching_depth }
 import ../rules/harmony { without_washed_chords }
 import ../rules/soak { soak }
@@ -92,9 +92,22 @@ pub fn deselect() { @selected = none }
 
 pub fn toggle_glue() {
   id = @selected else return
+  note = @tune.notes[id]
+  annotate(id, Note { ..note, is_glued: not note.is_glued })
+}
+
+pub fn can_mark(id: Size) -> Bool { @tune.key is not none and @tune.notes[id].pitch is not none }
+
+pub fn toggle_mark(id: Size) {
+  note = @tune.notes[id]
+  if can_mark(id) { annotate(id, Note { ..note, is_marked: not note.is_marked }) }
+}
+
+// Changes a note's glue or its mark, without draining the water.
+fn annotate(id: Size, note: Note) {
   (shown, before) = (copy @tune, copy @level)
   @history.record(Version { tune: shown, era: @era })
-  @tune.notes[id].is_glued = not @tune.notes[id].is_glued
+  @tune.notes[id] = note
   @depth = matching_depth(@levels, before, @depth, id)
   save_over(shown)
 }

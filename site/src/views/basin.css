@@ -1,8 +1,9 @@
 /* Heights are measured down from the rim. The envelope rests on the water until that rises. */
 .basin {
   --degree-room: 0px;
+  --phrase-room: 0px;
   --height: calc(var(--envelope-height) + 184px);
-  --envelope-height: calc(256px + var(--degree-room));
+  --envelope-height: calc(256px + var(--degree-room) + var(--phrase-room));
   --envelope-top: 62px;
   --surface: calc(var(--envelope-top) + var(--envelope-height) - 8px);
   --drift: 1.1s cubic-bezier(0.4, 0, 0.2, 1);
@@ -20,7 +21,7 @@
 }
 
 .basin.shallow { --height: calc(var(--envelope-height) + 94px) }
-.basin.keyed { --degree-room: 18px }
+.basin.keyed { --degree-room: 18px; --phrase-room: 30px }
 
 .basin.wet {
   --envelope-top: 172px;

@@ -6,6 +6,7 @@ import ../music/scale { keys_to_offer }
 import ../state/desk
 import ../state/pen { Nudge }
 import ./length_sign { LengthSign }
+import ./phrases { MarkButton }
 import ./piano { Piano }
 
 pub view Editor() {
@@ -60,6 +61,7 @@ view TargetTools() {
       <button disabled={pen.nudged(how) is none} on.click={pen.nudge(how)}>{how.label}</button>
     }
     <button disabled={pen.target is none} on.click={pen.remove()}>"Remove"</button>
+    if pen.target is some(id) { <MarkButton id={id}/> }
   </fieldset>
 }
 

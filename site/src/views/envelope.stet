@@ -1,6 +1,7 @@
 import ../state/desk
 import ../state/player
 import ./layout { Layout }
+import ./phrases { PhraseBrackets }
 import ./postmarks { ChordSlots, Postmarks }
 import ./stamp { StampButton }
 
@@ -17,6 +18,7 @@ pub view Envelope(layout: Layout) {
   >
     <div class="lane">
       <BarLines layout={layout}/>
+      <PhraseBrackets layout={layout}/>
       if desk.is_writing { <ChordSlots layout={layout}/> } else { <Postmarks layout={layout}/> }
       <Playhead layout={layout}/>
       for written in desk.dry.stamps {

@@ -1,6 +1,7 @@
 .postmark, .vacant {
   display: grid;
   place-content: center;
+  gap: 0;
   min-width: 44px;
   height: 44px;
   padding: 0 5px;
@@ -15,7 +16,7 @@
 .postmark b { font-weight: inherit; line-height: 1 }
 .numeral { color: #8f2730; font-size: 13px; line-height: 1 }
 
-span.postmark, .slot { position: absolute; bottom: 5px }
+span.postmark, .slot { position: absolute; bottom: calc(5px + var(--phrase-room)) }
 .washed { opacity: 0.3; filter: blur(1px) }
 .vacant { border: 1px dashed; color: #8f7a52; font-weight: 400; rotate: none }
 button.postmark:hover, .vacant:hover { background: #fffaf0 }

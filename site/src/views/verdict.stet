@@ -1,6 +1,7 @@
 import icons { Icon }
 import ../rules/verdict { Verdict, lifted_between }
 import ../state/desk
+import ./phrases { MarkButton }
 
 pub view VerdictCard() {
   <section class="sheet" id="verdict" aria-label="Verdict" aria-live="polite">
@@ -12,7 +13,8 @@ view Invitation() {
   <div class="words">
     if desk.deepest == 0 {
       <h2>"There's nothing to soak off"</h2>
-      <p>"Every stamp is either glued down, or the main note of its bar and chord."</p>
+      cadences = if desk.tune.key is none { "" } else { " a cadence note," }
+      <p>"Every stamp is either glued down,{cadences} or the main note of its bar and chord."</p>
     } else if desk.depth == 0 {
       <h2>"What holds a note down?"</h2>
       <p>
@@ -50,10 +52,13 @@ view Explanation(verdict: Verdict) {
       <em class="dateline">"As things stood {moment}:"</em>
     }
     <p>"{verdict.story} {verdict.fate}"</p>
-    <button class="glue" on.click={desk.toggle_glue()}>
-      <Icon name={icons.pipette}/>
-      if stamp.note.is_glued { "Peel the glue off" } else { "Glue it down" }
-    </button>
+    <div class="row">
+      <button class="glue" on.click={desk.toggle_glue()}>
+        <Icon name={icons.pipette}/>
+        if stamp.note.is_glued { "Peel the glue off" } else { "Glue it down" }
+      </button>
+      if desk.can_mark(stamp.id) { <MarkButton id={stamp.id}/> }
+    </div>
   </div>
   <dl>
     for reason in verdict.reasons {

@@ -1,0 +1,71 @@
+import test_tabs { BrowserTab, css }
+import ./helpers { SilentSpeaker, analysis, click_each, open_tune, send_to_friend, stuck }
+import ./sound/speaker { Speaker }
+
+with test_tabs, Speaker = SilentSpeaker {}
+
+fn cadences(tab: BrowserTab) -> List<Text> {
+  tab.texts(css(".cadence")).map(name => name.replace(" cadence", ""))
+}
+
+test "3 2 1 keeps its cadence just while it has a key" {
+  tab = open_tune("4/4 key=C (C) E4:2 (G7) D4:2 (C) C4:1")
+  expect analysis(tab) == ["3 2 1", "I V7 I"] and cadences(tab) == ["Perfect authentic"]
+  expect tab.is_disabled("Raise the water")
+  tab.click("Stamp 2, D4")
+  expect tab.texts(css("#verdict h2, #verdict p")) == [
+    "Approach note D4 in bar 1",
+    "It approaches its phrase's closing note, in a perfect authentic cadence. It stays, however deep the water gets.",
+  ]
+  tab.click("Edit the tune")
+  tab.type("Key", "No key")
+  click_each(tab, ["Soak it", "Raise the water"])
+  expect stuck(tab) == "E4 C4" and tab.texts(css(".washed")) == ["G7"]
+  expect tab.count(css(".phrase")) == 0
+  click_each(tab, ["Edit the tune", "Undo"])
+  expect tab.value("Key") == "C major" and cadences(tab) == ["Perfect authentic"]
+}
+
+test "a note can be marked while soaking or writing, and the marks are saved and linked" {
+  tab = open_tune("4/4 key=F (F) A4:2 (C7) G4:2 (Dm) F4:1 (Bb) A#4:1 (F) A4:1 (C) G4:1 (F) A4:1")
+  click_each(tab, ["Stamp 3, F4", "Mark as closing note"])
+  click_each(tab, ["Edit the tune", "Stamp 5, A4", "Mark as closing note"])
+  tab.reload()
+  for reader in [tab, send_to_friend(tab)] {
+    expect analysis(reader) == ["3 2 1 4 3 2 3", "I V7 vi IV I V I"]
+    expect cadences(reader) == ["Deceptive", "Plagal", "Imperfect authentic"]
+  }
+}
+
+test "a phrase with no cadence still shows where it ends" {
+  tab = open_tune("4/4 key=C (Cmaj7) G#4:4; (Dm7) Ab4:4 (Bdim) B4:4 (Bb) Bb4:4")
+  expect analysis(tab) == ["♯5 ♭6 7 ♭7", "Imaj7 ii7 vii° ♭VII"] and cadences(tab) == []
+  expect tab.attribute(css("[aria-label='Phrase 2, to stamp 4']"), "style")
+    == "left: 25%; width: 75%;"
+}
+
+test "a mark moves with its note, survives No key, and is one step of Undo" {
+  tab = open_tune("4/4 key=C C4:4 D4:4; E4:4")
+  click_each(tab, ["Edit the tune", "Stamp 2, D4", "G4", "Higher", "Longer"])
+  tab.type("Key", "No key")
+  tab.reload()
+  tab.click("Edit the tune")
+  expect tab.is_disabled("Mark as closing note") and tab.is_visible("Phrases need a key.")
+  tab.type("Key", "G major")
+  expect tab.is_visible(css("[aria-label='Phrase 1, to stamp 3']"))
+  click_each(tab, ["Stamp 3, D♯4", "Unmark as closing note"])
+  expect tab.count(css(".phrase")) == 1
+  tab.click("Undo")
+  expect tab.count(css(".phrase")) == 2
+}
+
+test "a rest can't be marked, and the last note closes a phrase even when it's unmarked" {
+  tab = open_tune("4/4 key=C C4:4 D4:4; r:4")
+  click_each(tab, ["Stamp 2, D4", "Unmark as closing note"])
+  expect tab.texts(css("#verdict h2")) == ["Closing note D4 in bar 1"]
+  expect tab.is_visible("Mark as closing note") and tab.is_visible("The last note is always one.")
+  tab.click("Stamp 3, rest")
+  expect not tab.is_visible("Mark as closing note")
+  click_each(tab, ["Edit the tune", "Stamp 3, rest"])
+  expect tab.is_disabled("Mark as closing note")
+}
