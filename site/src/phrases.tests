@@ -15,7 +15,7 @@ test "3 2 1 keeps its cadence just while it has a key" {
   tab.click("Stamp 2, D4")
   expect tab.texts(css("#verdict h2, #verdict p")) == [
     "Approach note D4 in bar 1",
-    "It approaches its phrase's closing note, in a perfect authentic cadence. It stays, however deep the water gets.",
+    "It approaches its phrase's closing note, in a perfect authentic cadence. It's a cadence note, so it stays, however deep the water gets.",
   ]
   tab.click("Edit the tune")
   tab.type("Key", "No key")

@@ -56,7 +56,7 @@ fn ending_of(tune: Tune, key: Key, dry: Level, first: Size, closing: Size) -> (C
   stamp = dry.stamps[closing]
   goal = try stamp.chord
   if is_dominant(key, goal) { return (:half, none) }
-  change = try tune.latest_change(stamp.region)
+  change = try stamp.chord_start(tune)
   earlier = try tune.latest_change(try change.checked_sub(1))
   cadence = try cadence_between(key, try tune.chords.get(earlier), goal, try stamp.note.pitch?.name)
   (cadence, try approach_to(tune, dry, first, closing, earlier))
@@ -95,9 +95,7 @@ fn approach_to(tune: Tune, dry: Level, first: Size, closing: Size, earlier: Int)
 }
 
 fn can_approach(tune: Tune, stamp: Stamp, earlier: Int) -> Bool {
-  stamp.note.pitch is not none
-    and not clashes(stamp)
-    and tune.latest_change(stamp.region) == earlier
+  stamp.note.pitch is not none and not clashes(stamp) and stamp.chord_start(tune) == earlier
 }
 
 // What's preferred in an approach note, most important first.

@@ -30,6 +30,9 @@ pub fn Stamp.is_closing(self) -> Bool { @role is some(:closing(_)) }
 // Where it's judged to begin. It's drawn and heard from `start`.
 pub fn Stamp.judged_start(self) -> Int { @start + @push }
 
+// Where the chord that it's judged by begins.
+pub fn Stamp.chord_start(self, tune: Tune) -> Int? { tune.latest_change(@region) }
+
 // Whether this differs from `earlier` only in its time, and has at least all that it had.
 pub spec fn Stamp.extends(self, earlier: Stamp) -> Bool {
   self == Stamp { ..earlier, start: @start, end: @end }
@@ -41,6 +44,8 @@ pub type Level {
   pub readonly stamps: List<Stamp>,
   pub readonly ticks: Int,
   pub readonly bars: Bars,
+  // Nothing is judged in a backbone, whose stamps may have reached back over bar lines.
+  pub readonly is_backbone: Bool = false,
 }
   claim fills(@stamps, @ticks)
 
@@ -81,7 +86,7 @@ pub fn Level.dry(tune: Tune) -> Level {
     stamp.id == i and stamp.note == tune.notes[i] and stamp.ticks() == tune.notes[i].length.ticks
   }
 
-  claim result.bars == tune.bars and no_note_overreaches(result)
+  claim result.bars == tune.bars and not result.is_backbone and no_note_overreaches(result)
   claim every stamp in result.stamps {
     stamp.chord == tune.chord_at(stamp.judged_start())
       and stamp.region == tune.region_at(stamp.judged_start())
@@ -115,7 +120,8 @@ pub fn Level.dry(tune: Tune) -> Level {
 // Gives each stamp its role, and the number of its phrase.
 pub fn Level.with_roles(self, roles: [Role?]) -> Level {
   require roles.size == @stamps.size
-  claim result.ticks == @ticks and result.bars == @bars and result.stamps.size == @stamps.size
+  claim result.ticks == @ticks and result.bars == @bars and not result.is_backbone
+  claim result.stamps.size == @stamps.size
   claim every at, stamp in result.stamps {
     stamp == Stamp { ..@stamps[at], phrase: stamp.phrase, role: roles[at] }
   }
@@ -140,7 +146,7 @@ pub fn Level.stamp_at(self, tick: Int) -> Stamp? {
 // Keeps the stamps whose positions are marked in `stays`, and lengthens them to cover the gaps.
 pub fn Level.keeping(self, stays: [Bool]) -> Level {
   require stays.size == @stamps.size and stays.has(true)
-  claim result.ticks == @ticks and result.bars == @bars
+  claim result.ticks == @ticks and result.bars == @bars and not result.is_backbone
   claim result.stamps.size == stays.count(it => it)
   claim every i, stamp in @stamps { result.has(stamp.id) == stays[i] }
   claim every stamp in result.stamps {
@@ -152,7 +158,18 @@ pub fn Level.keeping(self, stays: [Bool]) -> Level {
   spec keeps_first_region = any i, stamp in @stamps { stays[i] and stamp.region <= 0 }
   claim if no_note_overreaches(self) and keeps_first_region { no_note_overreaches(result) }
 
-  Level { stamps: lengthen(pick(@stamps, stays), @ticks), ticks: @ticks, bars: @bars }
+  kept = pick(@stamps, stays)
+  stamps = lengthen(kept, kept.map(stamp => stamp.region), @ticks)
+  Level { stamps, ticks: @ticks, bars: @bars }
+}
+
+// The same for the last rise, where a stamp reaches back to its chord's start and not its region's.
+pub fn Level.keeping_as_backbone(self, stays: [Bool], tune: Tune) -> Level {
+  require stays.size == @stamps.size and stays.has(true)
+
+  kept = pick(@stamps, stays)
+  stamps = lengthen(kept, kept.map(stamp => stamp.chord_start(tune) else 0), @ticks)
+  Level { stamps, ticks: @ticks, bars: @bars, is_backbone: true }
 }
 
 // Whether each two neighbors in `kept` have rightly divided what lay between them in `earlier`.
@@ -194,22 +211,24 @@ fn pick(stamps: [Stamp], stays: [Bool]) -> List<Stamp> {
   picked
 }
 
-fn lengthen(kept: [Stamp], ticks: Int) -> List<Stamp> {
+// Each stamp has a *home,* where its region or its chord begins.
+fn lengthen(kept: [Stamp], homes: [Int], ticks: Int) -> List<Stamp> {
+  proved require homes.size == kept.size
   proved require kept.size > 0 and are_in_order(kept) and kept[kept.size - 1].end <= ticks
   claim result.size == kept.size and fills(result, ticks)
   claim every i, stamp in result { stamp.extends(kept[i]) }
-  claim every i in 1..kept.size { divides_gap(kept[i - 1], result[i].start, kept[i]) }
+  claim every i in 1..kept.size { result[i].start == handover(kept, homes, i) }
 
   List.filled_by(kept.size, i => {
-    start = if i == 0 { 0 } else { handover(kept[i - 1], kept[i]) }
-    end = if i == kept.size - 1 { ticks } else { handover(kept[i], kept[i + 1]) }
+    start = if i == 0 { 0 } else { handover(kept, homes, i) }
+    end = if i == kept.size - 1 { ticks } else { handover(kept, homes, i + 1) }
     Stamp { ..kept[i], start, end }
   })
 }
 
-// A gap goes to the note before it, but only up to the start of the next note's region. So when an
-// ornament leaves a downbeat, the note that it delayed moves up to meet its chord.
-fn handover(before: Stamp, after: Stamp) -> Int {
-  if before.region == after.region { return after.start }
-  min(max(after.region, before.end), after.start)
+// A gap goes to the note before it, but only up to the next note's home. So when an ornament leaves
+// a downbeat, the note that it delayed moves up to meet its chord.
+fn handover(kept: [Stamp], homes: [Int], to: Int) -> Int {
+  if homes[to - 1] == homes[to] { return kept[to].start }
+  min(max(homes[to], kept[to - 1].end), kept[to].start)
 }

@@ -1,12 +1,26 @@
-// Soaks a tune down to its skeleton. The rules that the page promises are claimed here.
+// Soaks a tune as far as it goes. The rules that the page promises are claimed here.
 import ../music/tune { Tune }
+import ./backbone { backbone_of }
 import ./cadence { phrased }
 import ./grip { can_lift, grip_of, is_anchored, is_main, leader_of, loosest_grip }
 import ./level { Level, fills, no_note_overreaches, shares_out_gaps }
 import ./passing { connected_by, is_passing }
 
-// Returns every level, from the tune as written to its skeleton.
+// Returns every level, from the tune as written to its skeleton, and then any backbone.
 pub fn soak(tune: Tune) -> List<Level> {
+  var levels = soak_to_skeleton(tune)
+  if backbone_of(tune, levels[levels.size - 1]) is some(backbone) { levels.push(backbone) }
+  levels
+}
+
+pub fn skeleton_depth(levels: [Level]) -> Size {
+  require levels.size > 0
+
+  deepest = levels.size - 1
+  if deepest > 0 and levels[deepest].is_backbone { deepest - 1 } else { deepest }
+}
+
+fn soak_to_skeleton(tune: Tune) -> List<Level> {
   claim result.size > 0 and result[0] == phrased(tune)
   claim every level in result { fills(level.stamps, tune.ticks()) }
   claim every level in result { no_note_overreaches(level) }

@@ -1,9 +1,11 @@
 // Puts the judgment of one stamp into words.
 import ../music/rhythm { Bars, Length, Place }
+import ./backbone { head_of }
 import ./figure { Figure, figure_of, served_by }
 import ./grip { grip_of, leader_of }
 import ./level { Level, Stamp }
 import ./passing { is_passing }
+import ./soak { skeleton_depth }
 import ./strength { clashes, strength_of }
 
 pub data Reason { key label: Text, points: Int }
@@ -26,14 +28,17 @@ pub data Verdict {
 }
 
 // A stuck stamp is judged as it is at `depth`, and a floating one as it was just before it left.
+// Nothing is judged again after the skeleton.
 pub fn verdict_on(levels: [Level], depth: Int, id: Int) -> Verdict? {
   require 0 <= depth < levels.size and levels.all(level => level.ticks == levels[0].ticks)
   require if levels.any(level => level.has(id)) { id < levels[0].stamps.size }
   claim never panics
+
+  spec latest = min(depth, skeleton_depth(levels))
   claim every judged, level in levels {
     every at, stamp in level.stamps {
       if stamp.id == id
-          and (judged == depth or (judged < depth and is_gone_after(levels, judged, id))) {
+          and (judged == latest or (judged < latest and is_gone_after(levels, judged, id))) {
         result is some(verdict)
           and verdict.depth == judged
           and verdict.stamp == stamp
@@ -50,7 +55,7 @@ pub fn verdict_on(levels: [Level], depth: Int, id: Int) -> Verdict? {
   }
 
   last_stuck = try levels.find_last_where(level => level.has(id))
-  judged_depth = min(depth, last_stuck)
+  judged_depth = min(min(depth, skeleton_depth(levels)), last_stuck)
   level = levels[judged_depth]
   at = try level.stamps.find_where(stamp => stamp.id == id)
   written = levels[0].stamps[id]
@@ -183,16 +188,44 @@ fn advantage_over(level: Level, at: Size) -> Text {
 
 fn fate(levels: [Level], depth: Int, last_stuck: Size, written: Stamp) -> Text {
   proved require 0 <= depth < levels.size and 0 <= written.judged_start() < levels[depth].ticks
+  proved require last_stuck < levels.size
 
   if written.note.is_glued {
     return "Your glue holds it down, however deep the water gets."
   }
 
-  if written.is_cadence_note() { return "It stays, however deep the water gets." }
+  if written.is_cadence_note() {
+    return "It's a cadence note, so it stays, however deep the water gets."
+  }
+
+  if levels[last_stuck].is_backbone {
+    return "It stays in the backbone as its phrase's head, the firmest of the phrase's skeleton notes that aren't cadence notes."
+  }
+
   if last_stuck == levels.size - 1 { return "It's part of the skeleton." }
-  if depth <= last_stuck { return "It will float off at level {last_stuck + 1}." }
+  (rise, cause) = if levels[last_stuck + 1].is_backbone {
+    ("at the backbone", " {why_not_in_backbone(levels[last_stuck], written)}")
+  } else {
+    ("at level {last_stuck + 1}", "")
+  }
+
+  if depth <= last_stuck { return "It will float off {rise}.{cause}" }
   cover = levels[depth].stamp_at(written.judged_start()) else panic("a level has no gaps")
-  "It floated off at level {last_stuck + 1}, and {name_of(cover)} has taken its place."
+  "It floated off {rise}, and {name_of(cover)} has taken its place.{cause}"
+}
+
+fn why_not_in_backbone(skeleton: Level, written: Stamp) -> Text {
+  if written.note.pitch is not none
+      and head_of(skeleton, written.phrase) is some(head)
+      and skeleton.stamps.find_where(stamp => stamp.id == written.id) is some(at) {
+    rival =
+      "{name_of(skeleton.stamps[head])} in {whereabouts(skeleton.bars, skeleton.stamps[head])}"
+    is_tie = grip_of(skeleton, head) == grip_of(skeleton, at)
+    edge = if is_tie { "is just as firm and comes first" } else { "is firmer" }
+    return "It's part of the skeleton, but it's neither a cadence note nor its phrase's head, since {rival} {edge}."
+  }
+
+  "It's part of the skeleton, but only glue keeps a rest any longer."
 }
 
 fn reasons(level: Level, at: Size) -> List<Reason> {

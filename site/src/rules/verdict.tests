@@ -247,3 +247,21 @@ test "with cadences too, no verdict ranks a looser note as the firmer" {
 
   expect yielded > 100
 }
+
+test "at the backbone, a stamp has the skeleton's points, and is told why it stayed or left" {
+  levels = soak(written("4/4 key=C pickup=4 G4:4 E4:1 A4:1 r:1 C4:1"))
+  verdicts = [0, 1, 2, 3, 4].filter_map(id => verdict_on(levels, 1, id))
+  expect verdicts.map(it => (it.depth, it.grip)) == [(0, 14), (0, 17), (0, 17), (0, 1), (0, 21)]
+  gone =
+    "It floated off at the backbone, and E4 has taken its place. It's part of the skeleton, but"
+  lost = "it's neither a cadence note nor its phrase's head, since E4 in bar 1"
+  expect verdicts.map(it => it.fate) == [
+    "{gone} {lost} is firmer.",
+    "It stays in the backbone as its phrase's head, the firmest of the phrase's skeleton notes that aren't cadence notes.",
+    "{gone} {lost} is just as firm and comes first.",
+    "{gone} only glue keeps a rest any longer.",
+    "It's a cadence note, so it stays, however deep the water gets.",
+  ]
+  expect verdict_on(levels, 0, 0)?.fate
+    == "It will float off at the backbone. It's part of the skeleton, but {lost} is firmer."
+}
