@@ -37,6 +37,10 @@ pub fn analysis(tab: BrowserTab) -> List<Text> {
   [tab.texts(css(".degree")).join(" "), tab.texts(css(".numeral")).join(" ")]
 }
 
+pub fn cadences(tab: BrowserTab) -> List<Text> {
+  tab.texts(css(".cadence")).map(name => name.replace(" cadence", ""))
+}
+
 // The name and value on each stamp that isn't floating.
 pub fn stuck(tab: BrowserTab) -> Text {
   printed = tab.texts(css(".stamp:not(.floating) b, .stamp:not(.floating) small"))

@@ -1,12 +1,8 @@
-import test_tabs { BrowserTab, css }
-import ./helpers { SilentSpeaker, analysis, click_each, open_tune, send_to_friend, stuck }
+import test_tabs { css }
+import ./helpers { SilentSpeaker, analysis, cadences, click_each, open_tune, send_to_friend, stuck }
 import ./sound/speaker { Speaker }
 
 with test_tabs, Speaker = SilentSpeaker {}
-
-fn cadences(tab: BrowserTab) -> List<Text> {
-  tab.texts(css(".cadence")).map(name => name.replace(" cadence", ""))
-}
 
 test "3 2 1 keeps its cadence just while it has a key" {
   tab = open_tune("4/4 key=C (C) E4:2 (G7) D4:2 (C) C4:1")

@@ -1,4 +1,5 @@
 // The rise after the skeleton, which leaves each phrase just its head and its cadence.
+import ../music/scale { Key }
 import ../music/tune { Tune }
 import ./grip { grip_of }
 import ./level { Level, Stamp }
@@ -28,4 +29,15 @@ pub fn head_of(skeleton: Level, phrase: Int) -> Size? {
 
 fn can_head(stamp: Stamp, phrase: Int) -> Bool {
   stamp.phrase == phrase and stamp.note.pitch is not none and not stamp.is_cadence_note()
+}
+
+// A level's degrees, phrase by phrase, as in "3 2 | 3 2 1".
+pub fn spelled(level: Level, key: Key) -> Text {
+  var phrases = Map<Int, List<Text>>()
+  for stamp in level.stamps {
+    pitch = stamp.note.pitch else continue
+    phrases.get_or_insert(stamp.phrase, []).push(key.degree_of(pitch.name).label())
+  }
+
+  phrases.map((_, degrees) => degrees.join(" ")).join(" | ")
 }

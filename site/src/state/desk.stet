@@ -5,7 +5,7 @@ import ../music/samples { Choice }
 import ../music/tune { Note, Tempo, Tune }
 import ../rules/depth { matching_depth }
 import ../rules/harmony { without_washed_chords }
-import ../rules/soak { soak }
+import ../rules/soak { skeleton_depth, soak }
 import ../rules/verdict { verdict_on }
 import ./drawer
 
@@ -24,6 +24,7 @@ pub var selected: Size? = none
 
 pub live levels = soak(@tune)
 pub live deepest = @levels.size - 1
+pub live skeleton_at = skeleton_depth(@levels)
 pub live dry = @levels[0]
 pub live level = @levels[@depth]
 pub live washed_tune = without_washed_chords(@tune, @level)

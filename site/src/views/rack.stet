@@ -1,4 +1,5 @@
 // Every level at once, one under another, as in an analysis on paper.
+import ../rules/backbone { spelled }
 import ../rules/level { Level }
 import ../state/desk
 import ./layout { Layout }
@@ -10,7 +11,7 @@ pub view Rack() {
   <section class="sheet rack" aria-label="Every level">
     <h2>"Every level"</h2>
     for depth, level in desk.levels key depth {
-      name = level_name(depth, desk.deepest)
+      name = level_name(depth, desk.skeleton_at)
       <button
         class="plain"
         aria-label="{name}, {level.stamps.size.with_noun("stamp", "stamps")}"
@@ -22,7 +23,17 @@ pub view Rack() {
         <small>"{level.stamps.size}"</small>
       </button>
     }
+    <Spelling/>
   </section>
+}
+
+view Spelling() {
+  key = desk.tune.key else return
+  degrees = spelled(desk.levels[desk.deepest], key)
+  if degrees.is_empty() { return }
+  name = if desk.deepest > desk.skeleton_at { "backbone" } else { "skeleton" }
+
+  <p class="spelling"><span>"The {name} in {key.label()}:"</span><b>{degrees}</b></p>
 }
 
 view Outline(level: Level, layout: Layout) {

@@ -38,7 +38,9 @@
 
 .face {
   display: grid;
-  place-content: center;
+  grid-template-columns: minmax(0, 1fr);
+  align-content: center;
+  justify-items: center;
   gap: 2px;
   height: 100%;
   color: #fffaf0;
@@ -55,12 +57,13 @@
   container-type: inline-size;
 }
 
+/* A stamp in the backbone can be far wider than a phone. */
+.face > * { position: sticky; inset-inline: 0 }
 .face b { font-size: clamp(11px, 66cqw, 23px); font-weight: 700 }
 .face small { color: inherit; font-size: clamp(11px, 60cqw, 13px) }
 
 /* It's printed in reverse, so that it isn't taken for the stamp's value. */
 .degree {
-  justify-self: center;
   min-width: min(17px, 100cqw);
   padding: 1px min(3px, 4cqw);
   border-radius: 9px;

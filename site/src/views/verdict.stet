@@ -22,8 +22,15 @@ view Invitation() {
         "the chord postmarked below it. One that merely passes between two others has no grip at "
         "all. A stamp's value is its length in quarter notes."
       </p>
+    } else if desk.level.is_backbone {
+      <h2>"Only the backbone is left"</h2>
+      <p>"This rise lifted {lifted_between(desk.levels[desk.depth - 1], desk.level)}."</p>
+      <p>
+        "Each phrase keeps its cadence notes, whatever is glued, and its head: the firmest of its "
+        "other skeleton notes. The head is only a guess."
+      </p>
     } else {
-      is_skeleton = desk.depth == desk.deepest
+      is_skeleton = desk.depth == desk.skeleton_at
       <h2>
         if is_skeleton { "Only the skeleton is left" } else { "Why did they leave?" }
       </h2>
@@ -46,6 +53,8 @@ view Explanation(verdict: Verdict) {
     if verdict.depth != desk.depth {
       moment = if verdict.depth == 0 {
         "while the envelope was dry"
+      } else if verdict.depth == desk.skeleton_at {
+        "in the skeleton"
       } else {
         "at level {verdict.depth}"
       }

@@ -13,7 +13,7 @@ pub view WaterControls() {
     </button>
     <div class="gauge">
       <p role="status">
-        <strong>{level_name(desk.depth, desk.deepest)}</strong>
+        <strong>{level_name(desk.depth, desk.skeleton_at)}</strong>
         <span>"{desk.level.stamps.size} of {desk.dry.stamps.size} stuck"</span>
       </p>
       <input
@@ -36,6 +36,7 @@ pub view WaterControls() {
   </div>
 }
 
-pub fn level_name(depth: Int, deepest: Int) -> Text {
-  if depth == 0 { "Dry" } else if depth == deepest { "Skeleton" } else { "Level {depth}" }
+pub fn level_name(depth: Int, skeleton_at: Int) -> Text {
+  if depth > skeleton_at { return "Backbone" }
+  if depth == 0 { "Dry" } else if depth == skeleton_at { "Skeleton" } else { "Level {depth}" }
 }
