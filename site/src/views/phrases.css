@@ -18,7 +18,4 @@
 }
 
 /* A phrase can be as narrow as its cadence notes' stamps. */
-@container (width < 200px) {
-  .noun { display: none }
-  .cadence { font-size: clamp(10px, 21cqw, 13px); line-height: 1 }
-}
+.narrow { font-size: clamp(11px, 21cqw, 13px); line-height: 1 }

@@ -3,6 +3,9 @@ import icons { Icon }
 import ../state/desk
 import ./layout { Layout }
 
+// In pixels, before any squeezing.
+const room_for_full_name = 240
+
 // A bracket ends with its closing stamp, so it follows that as it grows.
 pub view PhraseBrackets(layout: Layout) {
   live closings = desk.level.stamps.filter(stamp => stamp.is_closing())
@@ -17,7 +20,11 @@ pub view PhraseBrackets(layout: Layout) {
       style.width="{layout.across(closing.end - start)}%"
     >
       if closing.role?.cadence() is some(cadence) {
-        <span class="cadence">{cadence.title}<span class="noun">" cadence"</span></span>
+        if (closing.end - start) * layout.tick_width < room_for_full_name {
+          <span class="cadence narrow">{cadence.title}</span>
+        } else {
+          <span class="cadence">"{cadence.title} cadence"</span>
+        }
       }
     </div>
   }
