@@ -11,9 +11,10 @@ test "the first rise lifts the passing notes, and their neighbors cover for them
   expect tab.texts(css(".stamp small"))[..6] == ["1", "½", "1", "½", "2", "½"]
 }
 
-test "the deepest water leaves the skeleton, and draining brings everything back" {
+test "the last rise but one leaves the skeleton, and draining brings everything back" {
   tab = open_tab("/")
   while not tab.is_disabled("Raise the water") { tab.click("Raise the water") }
+  tab.click("Lower the water")
   expect tab.texts(css(".stamp:not(.floating) b")) == ["C", "G", "A", "G", "F", "E", "D", "C"]
   expect tab.texts(css(".gauge p > *")) == ["Skeleton", "8 of 26 stuck"]
   tab.type("Water level", "0")
@@ -22,10 +23,10 @@ test "the deepest water leaves the skeleton, and draining brings everything back
 
 test "stamps, bar lines and postmarks are placed by time and pitch" {
   tab = open_tab("/")
-  expect tab.texts(css(".postmark")) == ["C", "F", "C", "Dm", "C", "G7", "C"]
+  expect tab.texts(css(".postmark b")) == ["C", "F", "C", "Dm", "C", "G7", "C"]
   expect tab.count(css(".bar-line")) == 8
   expect tab.attribute(css(".bar-line", text: "3"), "style") == "left: 25%;"
-  expect tab.attribute(css(".postmark", text: "Dm"), "style") == "left: 50%;"
+  expect tab.attribute(css(".postmark", text: "Dm ii"), "style") == "left: 50%;"
 
   // This G fills three eighths of bar 2, and is three places below the top of a range of eight.
   style = tab.attribute("Stamp 5, G4", "style") else ""
@@ -34,7 +35,7 @@ test "stamps, bar lines and postmarks are placed by time and pitch" {
 
 test "the rack draws every level, and a row sets the water" {
   tab = open_tab("/")
-  expect tab.texts(css(".rack small")) == ["26", "21", "20", "18", "14", "8"]
+  expect tab.texts(css(".rack small")) == ["26", "21", "20", "18", "14", "8", "3"]
   tab.click("Level 3, 18 stamps")
   expect tab.count(css(".floating")) == 8
   expect tab.has_text(css("#verdict"), "This rise lifted 2 appoggiaturas.")

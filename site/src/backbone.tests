@@ -1,4 +1,4 @@
-import test_tabs { BrowserTab, css }
+import test_tabs { BrowserTab, css, open_tab }
 import ./helpers { SilentSpeaker, cadences, click_each, open_tune, send_to_friend, stuck }
 import ./sound/speaker { Speaker }
 
@@ -62,4 +62,28 @@ test "on a phone, the backbone's spelling fits, and a very long stamp shows its 
   expect not tab.overflows_horizontally(css("html, .spelling"))
   name = tab.bounding_box(css("#stamp-0 b"))
   expect tab.bounding_box("Stamp 1, E4").width > 900.0 and 0.0 < name.x < 344.0 - name.width
+}
+
+test "each sample soaks down to its backbone" {
+  (title, stamps, degrees, numerals) = each(
+    ("Ode to Joy", "F♯14 E2 F♯12 E2 D2", "D major: 3 2 | 3 2 1", "I V I V I"),
+    ("Greensleeves", "C8 G♯1½ A2½", "A minor: 3 ♯7 1", "i V i"),
+    ("Minuet in G", "D18 A3 G3", "G major: 5 2 1", "I V7 I"),
+  )
+  tab = open_tab("/")
+  tab.type("Envelope", title)
+  flood(tab)
+  expect stuck(tab) == stamps and spelling(tab) == "The backbone in {degrees}"
+  expect tab.texts(css(".postmark:not(.washed) .numeral")).join(" ") == numerals
+}
+
+test "glue fills in the Minuet's descent, and the water stays at the backbone" {
+  tab = open_tab("/")
+  tab.type("Envelope", "Minuet in G")
+  flood(tab)
+  for stamp in ["Stamp 17, C5", "Stamp 22, B4"] {
+    click_each(tab, ["{stamp}, floating", "Glue it down"])
+  }
+
+  expect spelling(tab) == "The backbone in G major: 5 4 3 2 1" and stuck(tab) == "D12 C3 B3 A3 G3"
 }

@@ -44,6 +44,20 @@ test "a sample's tempo isn't worth a question, but its glue is" {
   expect tab.count(css(".glued")) == 0 and tab.is_disabled("Restore the original")
 }
 
+test "Restore asks if all that has changed is a mark" {
+  tab = open_tab("/")
+  tab.type("Envelope", "Ode to Joy")
+  click_each(tab, [
+    "Edit the tune",
+    "Stamp 15, E4",
+    "Unmark as closing note",
+    "Restore the original",
+  ])
+  expect question(tab) == ["Restore the original?", "Your changes to this tune would be lost."]
+  tab.click("Restore it")
+  expect tab.count(css(".phrase")) == 2
+}
+
 test "neither button costs someone any kind of work, or a step of Undo, unless they agree" {
   set_time_limit(120s)
   work = each(

@@ -33,6 +33,7 @@ test "a glued note stands for its bar in the skeleton" {
   tab.click("Stamp 3, E4")
   tab.click("Glue it down")
   while not tab.is_disabled("Raise the water") { tab.click("Raise the water") }
+  tab.click("Lower the water")
   expect tab.texts(css(".stamp:not(.floating) b")) == ["E", "G", "A", "G", "F", "E", "D", "C"]
 }
 

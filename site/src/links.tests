@@ -12,7 +12,7 @@ test "a link carries the tune, its chords and its glue to someone else" {
   link = tab.copied() else ""
   friend = open_tab("/#{link.cut('#').1 else ""}", browser: "friend")
   expect stuck(friend) == stuck(tab) and friend.is_visible("Stamp 6, G♯4, glued")
-  expect friend.texts(css(".postmark")) == ["C", "F", "C", "Dm", "C", "G7", "C"]
+  expect friend.texts(css(".postmark b")) == ["C", "F", "C", "Dm", "C", "G7", "C"]
 }
 
 data RefusingCopier {}

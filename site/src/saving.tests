@@ -15,7 +15,7 @@ test "each sample's skeleton is what the page says it is" {
   tab.type("Water level", "5")
   tab.type("Envelope", title)
   expect tab.value("Water level") == "0" and not tab.is_visible(finding)
-  tab.click(css(".rack button:last-of-type"))
+  tab.click(css(".rack button:nth-last-of-type(2)"))
   expect tab.texts(css(".stamp:not(.floating) b")).join(" ") == skeleton
   expect tab.is_visible(finding)
 }

@@ -13,7 +13,16 @@ test "passing notes go first, then other clashes, then weak notes of the chord" 
 
 test "both variations soak down to Twinkle, Twinkle" {
   tune = each(samples.disguise, samples.mozart)
-  expect soak(tune).map(sketch).last() == "C8 G8 A8 G8 F8 E8 D8 C8"
+  expect soak_to_skeleton(tune).map(sketch).last() == "C8 G8 A8 G8 F8 E8 D8 C8"
+}
+
+test "each sample has a key, which leaves its skeleton as it was" {
+  for choice in samples.Choice.all.filter(it => it is not (:own | :received)) {
+    tune = choice.original()
+    keyless = soak(Tune { ..tune, key: none })
+    expect tune.key is not none
+    expect soak_to_skeleton(tune).map(sketch).last() == keyless.map(sketch).last()
+  }
 }
 
 test "a note can turn out to be passing once its ornaments have gone" {

@@ -30,7 +30,9 @@ pub view Rack() {
 view Spelling() {
   key = desk.tune.key else return
   degrees = spelled(desk.levels[desk.deepest], key)
+
   if degrees.is_empty() { return }
+
   name = if desk.deepest > desk.skeleton_at { "backbone" } else { "skeleton" }
 
   <p class="spelling"><span>"The {name} in {key.label()}:"</span><b>{degrees}</b></p>
