@@ -1,0 +1,134 @@
+// Cadences and the backbone, worked out slowly from the words in README.md.
+import ../music/pitch { Pitch }
+import ../music/tune { Tune }
+import ./cadence { Cadence, Role }
+import ./grip { grip_of }
+import ./harmony { without_washed_chords }
+import ./helpers { punctuate, pushed_to }
+import ./level { Level }
+import ./soak { soak }
+import ./strength { strength_of }
+
+fn judged_at(tune: Tune, id: Int) -> Int {
+  pushed_to(tune, id) else tune.notes[..id].sum(note => note.length.ticks)
+}
+
+// Where the chord that judges a stamp begins, and then each written chord before that.
+fn changes_back_from(tune: Tune, id: Int) -> List<Int> {
+  tune.chords.keys().filter(tick => tick <= judged_at(tune, id)).sorted().reversed()
+}
+
+// The ids of each phrase's notes.
+fn phrases_of(tune: Tune) -> List<List<Size>> {
+  var phrases: List<List<Size>> = [[]]
+  for id, note in tune.notes {
+    if note.pitch is not none { phrases[phrases.size - 1].push(id) }
+    if note.is_marked { phrases.push([]) }
+  }
+
+  phrases.filter(phrase => not phrase.is_empty())
+}
+
+fn pitch_of(tune: Tune, id: Int) -> Pitch { tune.notes[id].pitch else panic("it's a rest") }
+
+// A generated tune is in C major, and its notes and roots have no sharps or flats.
+fn cadence_in_c(earlier: Str, goal: Str, melody: Str) -> Cadence? {
+  if goal is "G" | "G7" { return :half }
+  if earlier.starts_with("F") and goal.starts_with("C") { return :plagal }
+  if earlier is not ("G" | "G7") { return none }
+  if goal.starts_with("C") {
+    return if melody == "C" { :perfect } else { :imperfect }
+  }
+
+  if goal.starts_with("A") { :deceptive } else { none }
+}
+
+fn roles_of(tune: Tune) -> List<Role?> {
+  var roles: List<Role?> = tune.notes.map(_ => none)
+  for phrase in phrases_of(tune) {
+    closing = phrase[phrase.size - 1]
+    changes = changes_back_from(tune, closing)
+    names = changes.filter_map(tick => tune.chords.get(tick)?.label()) + ["", ""]
+    roles[closing] = Role.closing(none)
+    cadence = cadence_in_c(names[1], names[0], pitch_of(tune, closing).name.label()) else continue
+    if cadence != :half {
+      approach = approach_in(tune, phrase, changes[1]) else continue
+      roles[approach] = Role.approach(cadence)
+    }
+
+    roles[closing] = Role.closing(cadence)
+  }
+
+  roles
+}
+
+fn approach_in(tune: Tune, phrase: [Size], change: Int) -> Size? {
+  chord = try tune.chords.get(change)
+  goal = pitch_of(tune, phrase[phrase.size - 1])
+  judged = phrase.filter(id => changes_back_from(tune, id).first() == change)
+  var ids = judged.filter(id => chord.has(pitch_of(tune, id)))
+  ids = best_of(ids, id => tune.bars.number_at(judged_at(tune, id)))
+  ids = best_of(ids, id => if tune.notes[id].is_glued { 1 } else { 0 })
+  ids = best_of(ids, id => if pitch_of(tune, id).step_to(goal) is none { 0 } else { 1 })
+  best_of(ids, id => strength_of(Level.dry(tune), id).total()).first()
+}
+
+fn best_of(rivals: [Size], score: fn(Size) -> Int) -> List<Size> {
+  rivals.filter(one => rivals.all(other => score(other) <= score(one)))
+}
+
+// The id of the stamp that has each tick in the backbone.
+fn backbone_owners(tune: Tune, skeleton: Level) -> List<Size> {
+  (roles, stamps) = (roles_of(tune), skeleton.stamps)
+  heads = phrases_of(tune).filter_map(phrase => {
+    others = phrase.filter(id => roles[id] is none)
+    places: List<Size> = others.filter_map(id => stamps.find_where(stamp => stamp.id == id))
+    stamps[try best_of(places, at => grip_of(skeleton, at)).first()].id
+  })
+
+  kept = stamps.filter(it => it.note.is_glued or roles[it.id] is not none or heads.has(it.id))
+  chords = kept.map(stamp => changes_back_from(tune, stamp.id).first())
+  List.filled_by(tune.ticks(), tick => {
+    before = kept.find_last_where(stamp => stamp.start <= tick) else return kept[0].id
+    if tick < kept[before].end or before == kept.size - 1 { return kept[before].id }
+    is_first = chords.find(chords[before + 1]) == before + 1
+    reaches = is_first and chords[before + 1] is some(start) and start <= tick
+    kept[if reaches { before + 1 } else { before }].id
+  })
+}
+
+test "the cadence notes are the model's, and stay with their chords at every level" {
+  var seen = Set<Role?>()
+  for seed in 0..400 {
+    tune = punctuate(seed)
+    roles = roles_of(tune)
+    for level in soak(tune) {
+      washed = without_washed_chords(tune, level)
+      expect level.stamps.all(stamp => stamp.role == roles[stamp.id])
+      for id, role in roles {
+        if role is none { continue }
+        seen.add(role)
+        tick = judged_at(tune, id)
+        expect level.stamp_at(tick)?.id == id and washed.chord_at(tick) == tune.chord_at(tick)
+      }
+    }
+  }
+
+  // There are six ways to close, and four to approach.
+  expect seen.size == 10
+}
+
+test "every tick of the deepest level goes to the stamp that the model gives it to" {
+  var backbones = 0
+  for seed in 0..400 {
+    tune = punctuate(seed)
+    levels = soak(tune)
+    skeleton = levels.last_where(level => not level.is_backbone) else panic("there's a dry level")
+    (deepest, owners) = (levels[levels.size - 1], backbone_owners(tune, skeleton))
+    expect deepest.stamps.flat_map(stamp => List.filled(stamp.ticks(), stamp.id)) == owners
+    expect deepest.is_backbone == (Set.of(owners).size < skeleton.stamps.size)
+    if deepest.is_backbone { backbones += 1 }
+  }
+
+  expect backbones > 200
+}
