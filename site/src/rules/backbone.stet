@@ -2,10 +2,13 @@
 import ../music/scale { Key }
 import ../music/tune { Tune }
 import ./grip { grip_of }
-import ./level { Level, Stamp }
+import ./level { Level, Stamp, is_subset }
 
 // Returns none if there's no key, or if the rise would lift nothing or leave no note.
 pub fn backbone_of(tune: Tune, skeleton: Level) -> Level? {
+  claim (result is not none) == has_backbone(tune, skeleton)
+  claim if result is some(backbone) { is_backbone_of(backbone, skeleton) }
+
   if tune.key is none or skeleton.stamps.all(stamp => stamp.note.pitch is none) { return none }
   stays = List.filled_by(skeleton.stamps.size, at => {
     stamp = skeleton.stamps[at]
@@ -15,10 +18,60 @@ pub fn backbone_of(tune: Tune, skeleton: Level) -> Level? {
   if stays.has(false) { skeleton.keeping_as_backbone(stays, tune) } else { none }
 }
 
+pub spec fn has_backbone(tune: Tune, skeleton: Level) -> Bool {
+  tune.key is not none
+    and any at in 0..skeleton.stamps.size { not belongs(skeleton, at) }
+    and any at, stamp in skeleton.stamps { belongs(skeleton, at) and stamp.note.pitch is not none }
+}
+
+pub spec fn is_backbone_of(backbone: Level, skeleton: Level) -> Bool {
+  backbone.is_backbone
+    and backbone.ticks == skeleton.ticks
+    and backbone.bars == skeleton.bars
+    and is_subset(backbone, skeleton)
+    and every at, stamp in skeleton.stamps { backbone.has(stamp.id) == belongs(skeleton, at) }
+}
+
+spec fn belongs(skeleton: Level, at: Size) -> Bool {
+  stamp = skeleton.stamps[at]
+  stamp.note.is_glued or stamp.role is not none or is_head(skeleton, at)
+}
+
+// Whether this note comes ahead of every other in its phrase, cadence notes aside.
+spec fn is_head(skeleton: Level, at: Size) -> Bool {
+  stamp = skeleton.stamps[at]
+  stamp.note.pitch is not none and stamp.role is none and every other, rival in skeleton.stamps {
+    if rival.phrase == stamp.phrase and rival.note.pitch is not none and rival.role is none {
+      is_as_firm(skeleton, at, other)
+    }
+  }
+}
+
+// A tie only counts for the earlier note.
+spec fn is_as_firm(skeleton: Level, at: Size, other: Size) -> Bool {
+  (own, rival) = (grip_of(skeleton, at), grip_of(skeleton, other))
+  own > rival or (own == rival and at <= other)
+}
+
 // The position of a phrase's head. It's none if the phrase has only cadence notes and rests.
 pub fn head_of(skeleton: Level, phrase: Int) -> Size? {
+  claim if result is some(head) {
+    head < skeleton.stamps.size
+      and skeleton.stamps[head].phrase == phrase
+      and is_head(skeleton, head)
+  } else {
+    every stamp in skeleton.stamps { not can_head(stamp, phrase) }
+  }
+
   var head: Size? = none
   for at, stamp in skeleton.stamps {
+    invariant if head is some(it) { it < at and can_head(skeleton.stamps[it], phrase) }
+    invariant every seen in 0..at {
+      if can_head(skeleton.stamps[seen], phrase) {
+        head is some(it) and is_as_firm(skeleton, it, seen)
+      }
+    }
+
     if not can_head(stamp, phrase) { continue }
     if head is some(it) and grip_of(skeleton, at) <= grip_of(skeleton, it) { continue }
     head = at

@@ -3,7 +3,7 @@ import ../music/chord { Chord }
 import ../music/pitch { Name }
 import ../music/scale { Key }
 import ../music/tune { Tune }
-import ./level { Level, Stamp }
+import ./level { Level, Stamp, no_note_overreaches }
 import ./strength { clashes, strength_of }
 
 pub table Cadence | title: Str            | in_prose: Str {
@@ -26,15 +26,43 @@ pub fn Role.cadence(self) -> Cadence? {
 
 // The tune as it was written, with its phrases and its cadence notes.
 pub fn phrased(tune: Tune) -> Level {
+  spec written = Level.dry(tune).stamps
+  claim result.ticks == tune.ticks() and result.bars == tune.bars and not result.is_backbone
+  claim result.stamps.size == written.size and no_note_overreaches(result)
+  claim every at, stamp in result.stamps {
+    stamp == Stamp { ..written[at], phrase: stamp.phrase, role: stamp.role }
+  }
+
+  claim every at, stamp in result.stamps {
+    if tune.key is none { stamp.role is none } else { suits(stamp.role, tune, at, stamp) }
+  }
+
   dry = Level.dry(tune)
   key = tune.key else return dry
   dry.with_roles(roles_in(tune, key, dry))
 }
 
+// Just the marked notes and the last one close phrases, and an approach note is in its chord.
+spec fn suits(role: Role?, tune: Tune, at: Size, stamp: Stamp) -> Bool {
+  closes = stamp.note.is_marked or tune.last_note() == at
+  match role {
+    some(:closing(_)) => closes
+    some(:approach(_)) => not closes and stamp.note.pitch is not none and not clashes(stamp)
+    none => not closes
+  }
+}
+
 fn roles_in(tune: Tune, key: Key, dry: Level) -> List<Role?> {
+  claim result.size == dry.stamps.size
+  claim every at, role in result { suits(role, tune, at, dry.stamps[at]) }
+
   var roles = List<Role?>(), first: Size = 0
   last = tune.last_note()
   for at, stamp in dry.stamps {
+    invariant roles.size == at and first <= at
+    invariant every seen, role in roles { suits(role, tune, seen, dry.stamps[seen]) }
+    invariant every seen in first..at { roles[seen] is none }
+
     if not stamp.note.is_marked and last != at {
       roles.push(none)
       continue
@@ -52,6 +80,9 @@ fn roles_in(tune: Tune, key: Key, dry: Level) -> List<Role?> {
 // The cadence of the phrase that runs from `first` to `closing`, and any approach note.
 fn ending_of(tune: Tune, key: Key, dry: Level, first: Size, closing: Size) -> (Cadence, Size?)? {
   require first <= closing < dry.stamps.size
+  claim if result is some((_, some(at))) {
+    first <= at < closing and dry.stamps[at].note.pitch is not none and not clashes(dry.stamps[at])
+  }
 
   stamp = dry.stamps[closing]
   goal = try stamp.chord
@@ -83,6 +114,9 @@ fn is_dominant(key: Key, chord: Chord) -> Bool {
 // The best of the phrase's notes that are judged by the chord that begins at `earlier`, and fit it.
 fn approach_to(tune: Tune, dry: Level, first: Size, closing: Size, earlier: Int) -> Size? {
   require first <= closing < dry.stamps.size
+  claim if result is some(at) {
+    first <= at < closing and can_approach(tune, dry.stamps[at], earlier)
+  }
 
   var best: Size? = none
   for at in first..closing {

@@ -86,7 +86,8 @@ pub fn Level.dry(tune: Tune) -> Level {
     stamp.id == i and stamp.note == tune.notes[i] and stamp.ticks() == tune.notes[i].length.ticks
   }
 
-  claim result.bars == tune.bars and not result.is_backbone and no_note_overreaches(result)
+  claim result.bars == tune.bars and no_note_overreaches(result)
+  claim not result.is_backbone and every stamp in result.stamps { stamp.role is none }
   claim every stamp in result.stamps {
     stamp.chord == tune.chord_at(stamp.judged_start())
       and stamp.region == tune.region_at(stamp.judged_start())
@@ -166,10 +167,19 @@ pub fn Level.keeping(self, stays: [Bool]) -> Level {
 // The same for the last rise, where a stamp reaches back to its chord's start and not its region's.
 pub fn Level.keeping_as_backbone(self, stays: [Bool], tune: Tune) -> Level {
   require stays.size == @stamps.size and stays.has(true)
+  claim result.ticks == @ticks and result.bars == @bars and result.is_backbone
+  claim every i, stamp in @stamps { result.has(stamp.id) == stays[i] }
+  claim is_subset(result, self)
 
   kept = pick(@stamps, stays)
   stamps = lengthen(kept, kept.map(stamp => stamp.chord_start(tune) else 0), @ticks)
   Level { stamps, ticks: @ticks, bars: @bars, is_backbone: true }
+}
+
+pub spec fn is_subset(deeper: Level, level: Level) -> Bool {
+  every stamp in deeper.stamps {
+    any earlier in level.stamps { stamp.extends(earlier) }
+  }
 }
 
 // Whether each two neighbors in `kept` have rightly divided what lay between them in `earlier`.

@@ -1,15 +1,40 @@
 // Soaks a tune as far as it goes. The rules that the page promises are claimed here.
 import ../music/tune { Tune }
-import ./backbone { backbone_of }
+import ./backbone { backbone_of, has_backbone, is_backbone_of }
 import ./cadence { phrased }
 import ./grip { can_lift, grip_of, is_anchored, is_main, leader_of, loosest_grip }
-import ./level { Level, fills, no_note_overreaches, shares_out_gaps }
+import ./level { Level, fills, is_subset, no_note_overreaches, shares_out_gaps }
 import ./passing { connected_by, is_passing }
 
 // Returns every level, from the tune as written to its skeleton, and then any backbone.
 pub fn soak(tune: Tune) -> List<Level> {
+  spec upper = soak_to_skeleton(tune)
+  spec skeleton = upper[upper.size - 1]
+  claim result.size == upper.size + if has_backbone(tune, skeleton) { 1 } else { 0 }
+  claim every depth, level in result {
+    if depth < upper.size { level == upper[depth] } else { is_backbone_of(level, skeleton) }
+  }
+
+  claim skeleton_depth(result) == upper.size - 1
+
+  // These hold all the way down.
+  claim every level in result { fills(level.stamps, tune.ticks()) }
+  claim every level in result { has_every_cadence_note(level, result[0]) }
+  claim every depth in 1..result.size {
+    is_subset(result[depth], result[depth - 1])
+      and passing_notes_leave_first(result[depth], result[depth - 1])
+      and glue_holds(result[depth], result[depth - 1])
+  }
+
+  claim terminates
+  claim never panics
+
   var levels = soak_to_skeleton(tune)
-  if backbone_of(tune, levels[levels.size - 1]) is some(backbone) { levels.push(backbone) }
+  if backbone_of(tune, levels[levels.size - 1]) is some(backbone) {
+    proof cadence_notes_go_on(backbone, levels[levels.size - 1], levels[0])
+    levels.push(backbone)
+  }
+
   levels
 }
 
@@ -24,6 +49,8 @@ fn soak_to_skeleton(tune: Tune) -> List<Level> {
   claim result.size > 0 and result[0] == phrased(tune)
   claim every level in result { fills(level.stamps, tune.ticks()) }
   claim every level in result { no_note_overreaches(level) }
+  claim every level in result { level.ticks == tune.ticks() and not level.is_backbone }
+  claim every level in result { has_every_cadence_note(level, result[0]) }
   claim every depth in 1..result.size { follows(result[depth], result[depth - 1]) }
   claim has_only_glued_passing_notes(result[result.size - 1])
   claim is_skeleton(result[result.size - 1])
@@ -33,8 +60,10 @@ fn soak_to_skeleton(tune: Tune) -> List<Level> {
   var levels: List<Level> = [phrased(tune)]
   loop {
     decreases levels[levels.size - 1].stamps.size
+    invariant every level in levels { has_every_cadence_note(level, levels[0]) }
 
     deeper = wash(levels[levels.size - 1]) else return levels
+    proof cadence_notes_go_on(deeper, levels[levels.size - 1], levels[0])
     levels.push(deeper)
   }
 }
@@ -60,6 +89,7 @@ spec fn follows(deeper: Level, level: Level) -> Bool {
   is_subset(deeper, level)
     and 0 < deeper.stamps.size < level.stamps.size
     and deeper.bars == level.bars
+    and not deeper.is_backbone
     and shares_out_gaps(deeper.stamps, level.stamps)
     and passing_notes_leave_first(deeper, level)
     and loosest_notes_leave_first(deeper, level)
@@ -67,12 +97,6 @@ spec fn follows(deeper: Level, level: Level) -> Bool {
     and glue_holds(deeper, level)
     and cadences_hold(deeper, level)
     and main_notes_stay(deeper, level)
-}
-
-spec fn is_subset(deeper: Level, level: Level) -> Bool {
-  every stamp in deeper.stamps {
-    any earlier in level.stamps { stamp.extends(earlier) }
-  }
 }
 
 // Each passing note that isn't glued has gone, and the two that it connects haven't.
@@ -118,6 +142,21 @@ spec fn cadences_hold(deeper: Level, level: Level) -> Bool {
   every stamp in level.stamps {
     if stamp.is_cadence_note() { deeper.has(stamp.id) }
   }
+}
+
+// Each of them still has its role, its chord and all the time that it was written with.
+spec fn has_every_cadence_note(level: Level, dry: Level) -> Bool {
+  every stamp in dry.stamps {
+    if stamp.is_cadence_note() {
+      any kept in level.stamps { kept.extends(stamp) }
+    }
+  }
+}
+
+proof fn cadence_notes_go_on(deeper: Level, level: Level, dry: Level) {
+  require has_every_cadence_note(level, dry)
+  require is_subset(deeper, level) and cadences_hold(deeper, level)
+  claim has_every_cadence_note(deeper, dry)
 }
 
 spec fn main_notes_stay(deeper: Level, level: Level) -> Bool {
