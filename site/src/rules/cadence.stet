@@ -60,6 +60,8 @@ fn roles_in(tune: Tune, key: Key, dry: Level) -> List<Role?> {
   last = tune.last_note()
   for at, stamp in dry.stamps {
     invariant roles.size == at and first <= at
+
+    // An approach note is taken from the open phrase, so it never overwrites another role.
     invariant every seen, role in roles { suits(role, tune, seen, dry.stamps[seen]) }
     invariant every seen in first..at { roles[seen] is none }
 

@@ -60,6 +60,8 @@ fn soak_to_skeleton(tune: Tune) -> List<Level> {
   var levels: List<Level> = [phrased(tune)]
   loop {
     decreases levels[levels.size - 1].stamps.size
+
+    // Each rise keeps the cadence notes of the level before, and so those of the first.
     invariant every level in levels { has_every_cadence_note(level, levels[0]) }
 
     deeper = wash(levels[levels.size - 1]) else return levels
