@@ -1,14 +1,12 @@
 import ./pitch { Name, Pitch }
 
-// `suffix` follows a root's name, and `figure` its Roman numeral.
-pub table Quality | label: Str | suffix: Str | figure: Str | third: Int | fifth: Int
-    | seventh: Int? {
-  major         | "Major"      | ""     | ""     | 4 | 7 | none
-  minor         | "Minor"      | "m"    | ""     | 3 | 7 | none
-  dominant      | "Seventh"    | "7"    | "7"    | 4 | 7 | 10
-  minor_seventh | "Minor 7th"  | "m7"   | "7"    | 3 | 7 | 10
-  major_seventh | "Major 7th"  | "maj7" | "maj7" | 4 | 7 | 11
-  diminished    | "Diminished" | "dim"  | "°"    | 3 | 6 | none
+pub table Quality | label: Str   | suffix: Str | third: Int | fifth: Int | seventh: Int? {
+  major           | "Major"      | ""          | 4          | 7          | none
+  minor           | "Minor"      | "m"         | 3          | 7          | none
+  dominant        | "Seventh"    | "7"         | 4          | 7          | 10
+  minor_seventh   | "Minor 7th"  | "m7"        | 3          | 7          | 10
+  major_seventh   | "Major 7th"  | "maj7"      | 4          | 7          | 11
+  diminished      | "Diminished" | "dim"       | 3          | 6          | none
 }
 
 pub data Chord { root: Name, quality: Quality = :major }

@@ -1,5 +1,5 @@
 // A key, and where a note or a chord stands in its scale.
-import ./chord { Chord }
+import ./chord { Chord, Quality }
 import ./pitch { Accidental, Name, twelve_names }
 
 // The minor scale is the natural one.
@@ -39,7 +39,14 @@ pub fn Key.numeral_of(self, chord: Chord) -> Text {
   degree = @degree_of(chord.root)
   upper = numerals[degree.number - 1]
   numeral = if chord.quality.third == 3 { upper.lower_ascii() } else { upper }
-  "{degree.signs()}{numeral}{chord.quality.figure}"
+  "{degree.signs()}{numeral}{numeral_suffix(chord.quality)}"
+}
+
+table numeral_suffix(quality: Quality) -> Str {
+  :major or :minor            => ""
+  :dominant or :minor_seventh => "7"
+  :major_seventh              => "maj7"
+  :diminished                 => "°"
 }
 
 pub fn Degree.label(self) -> Text { "{@signs()}{@number}" }
