@@ -227,6 +227,14 @@ test "a cadence note is told its role, and a note that gives way to one is told 
   expect dry_story("4/4 key=C {notes}", id) == expected
 }
 
+test "a firmer note that floats off for the approach note keeps its points, and is told why" {
+  levels = soak(written("4/4 key=C (C) E4:1 (G7) G4:2 F4:4 D4:4 (C) C4:1"))
+  expect [1, 3].map(id => verdict_on(levels, 1, id)?.grip else 0) == [17, 14]
+  gone = verdict_on(levels, 2, 1) else panic("every stamp has a verdict")
+  expect gone.story == "It belongs to the G7 chord, but D4 belongs to the cadence."
+  expect gone.fate == "It floated off at level 2, and D4 has taken its place." and gone.grip == 17
+}
+
 test "with cadences too, no verdict ranks a looser note as the firmer" {
   var yielded = 0
   for seed in 0..100 {
