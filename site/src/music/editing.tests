@@ -10,6 +10,11 @@ test "a note moves by semitones, keeps its glue, and stays on the keyboard" {
   expect transposed(note_of("r:4"), 1, :flat) is none
 }
 
+test "a loosened note stays loosened when it's moved or resized" {
+  expect transposed(note_of("B4:4?"), 1, :sharp) == note_of("C5:4?")
+  expect resized(note_of("B4:4?"), 1) == note_of("B4:4.?")
+}
+
 test "lengths run from a sixteenth to a whole note" {
   expect resized(note_of("C4:4"), 1) == note_of("C4:4.")
   expect resized(note_of("C4:16"), -1) is none

@@ -3,9 +3,9 @@
 //
 //     3/4 tempo=96 pickup=4 key=C G4:4 | (C) C5:4. D5:8! r:4 | (G7) (C+8) B4:2.
 //
-// A note is a pitch, or r for a rest, and then a length. A `!` glues it, and a `;` after that
-// marks it as a phrase's closing note. A chord begins with the next note, or a number of ticks
-// after that. Bar lines are only there for the reader.
+// A note is a pitch, or r for a rest, and then a length. A `!` glues it or a `?` loosens it, and a
+// `;` after that marks it as a phrase's closing note. A chord begins with the next note, or a
+// number of ticks after that. Bar lines are only there for the reader.
 import ./chord { Chord, Quality }
 import ./pitch { Accidental, Letter, Name, Octave, Pitch }
 import ./rhythm { Length, Meter }
@@ -38,9 +38,9 @@ fn write_chords(tune: Tune, from: Int, to: Int) -> Text {
 
 fn write_note(note: Note) -> Text {
   sound = if note.pitch is some(pitch) { "{write_name(pitch.name)}{pitch.octave}" } else { "r" }
-  glue = if note.is_glued { "!" } else { "" }
+  hold = if note.is_glued { "!" } else if note.is_loosened { "?" } else { "" }
   mark = if note.is_marked { ";" } else { "" }
-  "{sound}:{note.length.code}{glue}{mark}"
+  "{sound}:{note.length.code}{hold}{mark}"
 }
 
 fn write_name(name: Name) -> Text { "{name.letter.label}{name.accidental.code}" }
@@ -78,6 +78,12 @@ fn parse_note(word: Str) -> Note? {
 }
 
 fn parse_unmarked_note(word: Str) -> Note? {
+  pressed = word.strip_suffix("?") else return parse_pressed_note(word)
+  note = try parse_pressed_note(pressed)
+  if note.pitch is none or note.is_glued { none } else { Note { ..note, is_loosened: true } }
+}
+
+fn parse_pressed_note(word: Str) -> Note? {
   (sound, some(code)) = (word.strip_suffix("!") else word).cut(':') else return none
   rest = Note { pitch: none, length: try parse_length(code), is_glued: word.ends_with("!") }
   if sound == "r" { return rest }

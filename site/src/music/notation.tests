@@ -43,3 +43,13 @@ test "a note can be marked, with or without glue, and a rest can't" {
     == [(true, false), (true, true), (false, true)]
   expect parse("4/4 r:4;") is none
 }
+
+test "a note can be loosened, with or without a mark" {
+  text = "4/4 tempo=96 C4:4.? D4:4?; E4:4!; F4:4"
+  expect written(text).notes.map(it => it.is_loosened) == [true, true, false, false]
+  expect write(written(text)) == text
+}
+
+test "neither a rest nor a glued note can be loosened" {
+  expect parse("4/4 {each("r:4?", "C4:4!?", "C4:4?!", "C4:4??", "C4:4;?")}") is none
+}

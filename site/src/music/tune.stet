@@ -7,8 +7,14 @@ import ./scale { Key }
 pub const max_notes = 200
 
 // A note with no pitch is a rest. A mark says that a note closes its phrase.
-pub data Note { pitch: Pitch?, length: Length, is_glued: Bool = false, is_marked: Bool = false }
-  where pitch is not none or not is_marked
+pub data Note {
+  pitch: Pitch?,
+  length: Length,
+  is_glued: Bool = false,
+  is_loosened: Bool = false,
+  is_marked: Bool = false,
+}
+  where (pitch is not none or not (is_marked or is_loosened)) and not (is_glued and is_loosened)
 
 // Quarter notes a minute.
 pub type Tempo = Int where 40 <= it <= 180
