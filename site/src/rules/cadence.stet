@@ -30,14 +30,15 @@ pub fn phrased(tune: Tune) -> Level {
   claim result.ticks == tune.ticks() and result.bars == tune.bars and not result.is_backbone
   claim result.stamps.size == written.size and no_note_overreaches(result)
   claim every at, stamp in result.stamps {
-    stamp == Stamp { ..written[at], phrase: stamp.phrase, role: stamp.role }
+    points = strength_of(Level.dry(tune), at).total()
+    stamp == Stamp { ..written[at], phrase: stamp.phrase, role: stamp.role, dry_points: points }
   }
 
   claim every at, stamp in result.stamps {
     if tune.key is none { stamp.role is none } else { suits(stamp.role, tune, at, stamp) }
   }
 
-  dry = Level.dry(tune)
+  dry = Level.dry(tune).with_dry_points()
   key = tune.key else return dry
   dry.with_roles(roles_in(tune, key, dry))
 }

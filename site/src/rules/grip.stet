@@ -1,14 +1,16 @@
 // How firmly each note is stuck, and which ones the next rise of the water takes.
 import ./level { Level, Stamp }
+import ./loosening { opening_of, waits_for_passing_note }
 import ./passing { is_passing }
 import ./strength { strength_of }
 
-// Nothing else is as loose as a passing note, which is why it leaves before the notes it connects.
+// A passing note leaves before the notes it connects, since only a loosened note is as loose, and
+// that waits for it.
 pub fn grip_of(level: Level, at: Size) -> Int {
   require at < level.stamps.size
-  claim result >= 0 and (result == 0) == is_passing(level, at)
+  claim result >= 0 and (result == 0) == (is_passing(level, at) or level.stamps[at].is_loose())
 
-  if is_passing(level, at) { return 0 }
+  if level.stamps[at].is_loose() or is_passing(level, at) { return 0 }
   if level.stamps[at].note.pitch is none { return 1 }
   strength_of(level, at).total()
 }
@@ -23,7 +25,7 @@ pub fn leader_of(level: Level, at: Size) -> Size {
   var leader = at, best = (0, -1)
   for other, stamp in level.stamps {
     invariant (best == (0, -1) and other <= at)
-      or (leader < other and best == (priority(level.stamps[leader]), grip_of(level, leader)))
+      or (leader < other and best == (priority(level, leader), grip_of(level, leader)))
     invariant every seen in 0..other {
       if level.stamps[seen].region == level.stamps[at].region {
         best.1 >= 0 and (seen == leader or outranks(level, leader, seen))
@@ -31,7 +33,7 @@ pub fn leader_of(level: Level, at: Size) -> Size {
     }
 
     if stamp.region != level.stamps[at].region { continue }
-    rank = (priority(stamp), grip_of(level, other))
+    rank = (priority(level, other), grip_of(level, other))
     if rank > best { (leader, best) = (other, rank) }
   }
 
@@ -39,9 +41,10 @@ pub fn leader_of(level: Level, at: Size) -> Size {
 }
 
 // A glued rest gets no priority, or it would silence its whole bar.
-fn priority(stamp: Stamp) -> Int {
+fn priority(level: Level, at: Size) -> Int {
+  stamp = level.stamps[at]
   if stamp.note.is_glued and stamp.note.pitch is not none { return 2 }
-  if stamp.is_cadence_note() { 1 } else { 0 }
+  if stamp.is_cadence_note() or (stamp.is_loose() and opening_of(level) == at) { 1 } else { 0 }
 }
 
 // Whether this stamp comes ahead of every other in its region.
@@ -70,6 +73,10 @@ pub fn can_lift(level: Level, at: Size) -> Bool {
   claim result == not is_anchored(level, at)
 
   if level.stamps[at].note.is_glued or level.stamps[at].is_cadence_note() { return false }
+  if level.stamps[at].is_loose() {
+    return opening_of(level) != at and not waits_for_passing_note(level, at)
+  }
+
   is_passing(level, at) or leader_of(level, at) != at
 }
 

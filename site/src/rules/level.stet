@@ -4,6 +4,7 @@ import ../music/rhythm { Bars }
 import ../music/tune { Note, Tune, regions_are_in_order }
 import ./cadence { Role }
 import ./pushing { Push, is_pushed_to, pushed }
+import ./strength { strength_of }
 
 // A note on the envelope. Its id is its position in the written tune. Its chord and its region are
 // those where it was written, or else where it's pushed to. Only its start and end change from
@@ -17,6 +18,7 @@ pub data Stamp {
   // How many phrases have closed before it.
   phrase: Int = 0,
   role: Role? = none,
+  dry_points: Int = 0,
   start: Int,
   end: Int,
 }
@@ -24,6 +26,9 @@ pub data Stamp {
 pub fn Stamp.ticks(self) -> Int { @end - @start }
 
 pub fn Stamp.is_cadence_note(self) -> Bool { @role is not none }
+
+// Loosening does nothing to a cadence note.
+pub fn Stamp.is_loose(self) -> Bool { @note.is_loosened and not @is_cadence_note() }
 
 pub fn Stamp.is_closing(self) -> Bool { @role is some(:closing(_)) }
 
@@ -116,6 +121,15 @@ pub fn Level.dry(tune: Tune) -> Level {
   }
 
   Level { stamps, ticks: start, bars: tune.bars }
+}
+
+// Has each stamp remember its present points, before it can grow.
+pub fn Level.with_dry_points(self) -> Level {
+  stamps = List.filled_by(@stamps.size, at => {
+    Stamp { ..@stamps[at], dry_points: strength_of(self, at).total() }
+  })
+
+  Level { stamps, ticks: @ticks, bars: @bars }
 }
 
 // Gives each stamp its role, and the number of its phrase.
