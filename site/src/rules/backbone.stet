@@ -9,7 +9,8 @@ pub fn backbone_of(tune: Tune, skeleton: Level) -> Level? {
   claim (result is not none) == has_backbone(tune, skeleton)
   claim if result is some(backbone) { is_backbone_of(backbone, skeleton) }
 
-  if tune.key is none or skeleton.stamps.all(stamp => stamp.note.pitch is none) { return none }
+  if tune.key is none { return none }
+  if skeleton.stamps.all(stamp => stamp.note.pitch is none or stamp.is_loose()) { return none }
   stays = List.filled_by(skeleton.stamps.size, at => {
     stamp = skeleton.stamps[at]
     stamp.note.is_glued or stamp.is_cadence_note() or head_of(skeleton, stamp.phrase) == at
@@ -37,14 +38,17 @@ spec fn belongs(skeleton: Level, at: Size) -> Bool {
   stamp.note.is_glued or stamp.role is not none or is_head(skeleton, at)
 }
 
-// Whether this note comes ahead of every other in its phrase, cadence notes aside.
+// Whether this note comes ahead of every other in its phrase, cadence notes and loosened ones
+// aside.
 spec fn is_head(skeleton: Level, at: Size) -> Bool {
   stamp = skeleton.stamps[at]
-  stamp.note.pitch is not none and stamp.role is none and every other, rival in skeleton.stamps {
-    if rival.phrase == stamp.phrase and rival.note.pitch is not none and rival.role is none {
-      is_as_firm(skeleton, at, other)
-    }
+  competes(stamp) and every other, rival in skeleton.stamps {
+    if rival.phrase == stamp.phrase and competes(rival) { is_as_firm(skeleton, at, other) }
   }
+}
+
+spec fn competes(stamp: Stamp) -> Bool {
+  stamp.note.pitch is not none and stamp.role is none and not stamp.note.is_loosened
 }
 
 // A tie only counts for the earlier note.
@@ -53,7 +57,8 @@ spec fn is_as_firm(skeleton: Level, at: Size, other: Size) -> Bool {
   own > rival or (own == rival and at <= other)
 }
 
-// The position of a phrase's head. It's none if the phrase has only cadence notes and rests.
+// The position of a phrase's head. It's none if there are only cadence notes, rests and the
+// opening.
 pub fn head_of(skeleton: Level, phrase: Int) -> Size? {
   claim if result is some(head) {
     head < skeleton.stamps.size
@@ -81,7 +86,10 @@ pub fn head_of(skeleton: Level, phrase: Int) -> Size? {
 }
 
 fn can_head(stamp: Stamp, phrase: Int) -> Bool {
-  stamp.phrase == phrase and stamp.note.pitch is not none and not stamp.is_cadence_note()
+  stamp.phrase == phrase
+    and stamp.note.pitch is not none
+    and not stamp.is_cadence_note()
+    and not stamp.note.is_loosened
 }
 
 // A level's degrees, phrase by phrase, as in "3 2 | 3 2 1".

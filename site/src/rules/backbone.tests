@@ -15,6 +15,10 @@ test backbone {
   "E4:1! G4:1 C4:1"                       => "E32 C16"
   "E4:1 G4:1 C4:1; A4:1 F4:1 C4:1"        => "E32 C16 A32 C16"
 
+  // A loosened opening is never the head, even if there's no other.
+  "(C) C4:1? E4:1 (G7) D4:1 (C) C4:1"     => "E32 D16 C16"
+  "(C) E4:1? (G7) D4:1? (C) C4:1?"        => "D32 C16"
+
   // A stamp reaches back over a bar line to its chord's start, even a rest or a pushed note.
   "(C) E4:1 (G) G4:1 D4:1"                => "E16 D32"
   "(C) E4:1 (F) A4:1 r:1! C4:1"           => "E16 r32 C16"

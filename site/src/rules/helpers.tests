@@ -79,6 +79,17 @@ pub fn punctuate(seed: Int) -> Tune {
   tune
 }
 
+// Loosens anything from a quarter of the notes that aren't glued to all of them.
+pub fn loosen_some(take tune: Tune, seed: Int) -> Tune {
+  var dice = random.new(seed + 2)
+  for edit note in tune.notes {
+    if note.pitch is none or note.is_glued or dice.below(4) > seed % 4 { continue }
+    note = Note { ..note, is_loosened: true }
+  }
+
+  tune
+}
+
 // The point that a note is pushed to, worked out from the written tune alone.
 pub fn pushed_to(tune: Tune, id: Int) -> Int? {
   note = tune.notes[id]

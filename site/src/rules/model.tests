@@ -1,12 +1,13 @@
-// Cadences and the backbone, worked out slowly from the words in README.md.
+// Cadences, the backbone and loosening, worked out slowly from the words in README.md.
 import ../music/pitch { Pitch }
 import ../music/tune { Tune }
 import ./cadence { Cadence, Role }
 import ./grip { grip_of }
 import ./harmony { without_washed_chords }
-import ./helpers { punctuate, pushed_to }
+import ./helpers { improvise, loosen_some, punctuate, pushed_to }
 import ./level { Level }
-import ./soak { soak }
+import ./passing { connected_by, is_passing }
+import ./soak { skeleton_depth, soak }
 import ./strength { strength_of }
 
 fn judged_at(tune: Tune, id: Int) -> Int {
@@ -81,7 +82,7 @@ fn best_of(rivals: [Size], score: fn(Size) -> Int) -> List<Size> {
 fn backbone_owners(tune: Tune, skeleton: Level) -> List<Size> {
   (roles, stamps) = (roles_of(tune), skeleton.stamps)
   heads = phrases_of(tune).filter_map(phrase => {
-    others = phrase.filter(id => roles[id] is none)
+    others = phrase.filter(id => roles[id] is none and not tune.notes[id].is_loosened)
     places: List<Size> = others.filter_map(id => stamps.find_where(stamp => stamp.id == id))
     stamps[try best_of(places, at => grip_of(skeleton, at)).first()].id
   })
@@ -97,10 +98,36 @@ fn backbone_owners(tune: Tune, skeleton: Level) -> List<Size> {
   })
 }
 
+// The ids of the notes that have to outlast a passing note in this level.
+fn connected_in(level: Level) -> List<Size> {
+  var ids = List<Size>()
+  for at, stamp in level.stamps {
+    if stamp.note.is_glued or not is_passing(level, at) { continue }
+    (from, to) = connected_by(level, at)
+    ids += [level.stamps[from].id, level.stamps[to].id]
+  }
+
+  ids
+}
+
+// The id of the loosened note that the tune needs as its opening in this level.
+fn opening_in(tune: Tune, level: Level) -> Size? {
+  var ids = List<Size>()
+  for at, stamp in level.stamps {
+    if stamp.note.pitch is none or tune.region_at(judged_at(tune, stamp.id)) > 0 { continue }
+    if not stamp.note.is_loosened or stamp.role is not none { return none }
+    if not is_passing(level, at) { ids.push(stamp.id) }
+  }
+
+  dry = Level.dry(tune)
+  best_of(ids, id => strength_of(dry, id).total()).first()
+}
+
 test "the cadence notes are the model's, and stay with their chords at every level" {
+  has_loosening = each(false, true)
   var seen = Set<Role?>()
   for seed in 0..400 {
-    tune = punctuate(seed)
+    tune = if has_loosening { loosen_some(punctuate(seed), seed) } else { punctuate(seed) }
     roles = roles_of(tune)
     for level in soak(tune) {
       washed = without_washed_chords(tune, level)
@@ -119,9 +146,10 @@ test "the cadence notes are the model's, and stay with their chords at every lev
 }
 
 test "every tick of the deepest level goes to the stamp that the model gives it to" {
+  has_loosening = each(false, true)
   var backbones = 0
   for seed in 0..400 {
-    tune = punctuate(seed)
+    tune = if has_loosening { loosen_some(punctuate(seed), seed) } else { punctuate(seed) }
     levels = soak(tune)
     skeleton = levels.last_where(level => not level.is_backbone) else panic("there's a dry level")
     (deepest, owners) = (levels[levels.size - 1], backbone_owners(tune, skeleton))
@@ -131,4 +159,28 @@ test "every tick of the deepest level goes to the stamp that the model gives it 
   }
 
   expect backbones > 200
+}
+
+test "each rise takes just the loosened notes that the model gives no reason to stay" {
+  has_key = each(false, true)
+  var openings = 0, waits = 0
+  for seed in 0..800 {
+    tune = loosen_some(if has_key { punctuate(seed) } else { improvise(seed) }, seed)
+    levels = soak(tune)
+    skeleton_at = skeleton_depth(levels)
+    for depth, level in levels[..skeleton_at + 1] {
+      (opening, connected) = (opening_in(tune, level), connected_in(level))
+      deeper = levels[min(depth + 1, skeleton_at)]
+      for stamp in level.stamps.filter(it => it.note.is_loosened and it.role is none) {
+        expect deeper.has(stamp.id) == (opening == stamp.id or connected.has(stamp.id))
+        if connected.has(stamp.id) { waits += 1 }
+      }
+    }
+
+    opening = opening_in(tune, levels[0]) else continue
+    expect levels[skeleton_at].has(opening)
+    openings += 1
+  }
+
+  expect openings > 100 and waits > 100
 }
