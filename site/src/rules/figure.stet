@@ -8,6 +8,7 @@ import ./strength { clashes, strength_of }
 pub table Figure      | title: Str {
   rest                | "Rest"
   passing             | "Passing note"
+  loosened            | "Loosened note"
   neighbor            | "Neighbor note"
   suspension          | "Suspension"
   anticipation        | "Anticipation"
@@ -33,6 +34,7 @@ pub fn figure_of(level: Level, at: Size) -> Figure {
   }
 
   if is_passing(level, at) { return :passing }
+  if stamp.note.is_loosened { return :loosened }
   if leader_of(level, at) == at { return :main }
   if is_neighbor(level, at) { return :neighbor }
   if clashes(stamp) { return dissonance(level, at) }
@@ -74,7 +76,7 @@ pub fn served_by(level: Level, at: Size) -> List<Size> {
   claim is_true_of(figure_of(level, at), level, at, result)
 
   match figure_of(level, at) {
-    :rest | :main | :approach | :closing => []
+    :rest | :loosened | :main | :approach | :closing => []
     :passing => {
       (from, to) = connected_by(level, at)
       [from, to]
@@ -98,6 +100,7 @@ spec fn is_true_of(figure: Figure, level: Level, at: Size, served: [Size]) -> Bo
   resolves_by_step = resolves and step_after(level, at) is not none
   match figure {
     :rest => served.is_empty() and stamps[at].note.pitch is none
+    :loosened => served.is_empty() and stamps[at].is_loose()
     :main => served.is_empty() and is_main(level, at)
     :approach => served.is_empty() and stamps[at].role is some(:approach(_))
     :closing => served.is_empty() and stamps[at].is_closing()

@@ -4,6 +4,7 @@ import ./backbone { head_of }
 import ./figure { Figure, figure_of, served_by }
 import ./grip { grip_of, leader_of }
 import ./level { Level, Stamp }
+import ./loosening { waits_for_passing_note }
 import ./passing { is_passing }
 import ./soak { skeleton_depth }
 import ./strength { clashes, strength_of }
@@ -120,7 +121,8 @@ fn story(level: Level, at: Size) -> Text {
 fn yields_to_cadence(level: Level, at: Size) -> Bool {
   require at < level.stamps.size
 
-  if level.stamps[at].note.is_glued or level.stamps[at].is_cadence_note() { return false }
+  stamp = level.stamps[at]
+  if stamp.note.is_glued or stamp.note.is_loosened or stamp.is_cadence_note() { return false }
   level.stamps[leader_of(level, at)].is_cadence_note()
 }
 
@@ -136,7 +138,10 @@ fn figure_story(level: Level, at: Size) -> Text {
   cadence = stamp.role?.cadence()?.in_prose else "no cadence"
   match figure_of(level, at) {
     :rest => "It's only a breath, so it has hardly any grip."
+    :passing if stamp.note.is_loosened =>
+      "You loosened it, and it merely fills in the steps from {served[0]} to {served[1]}."
     :passing => "It merely fills in the steps from {served[0]} to {served[1]}."
+    :loosened => "You loosened it, so it has no grip."
     :neighbor => "It steps away from {served[0]} and comes straight back."
     :suspension => "It hangs on from the chord before, and then gives way to {served[0]}."
     :anticipation => "It sounds the coming {served[0]} early, while {chord} is still playing."
@@ -195,18 +200,26 @@ fn fate(levels: [Level], depth: Int, last_stuck: Size, written: Stamp) -> Text {
   }
 
   if written.is_cadence_note() {
-    return "It's a cadence note, so it stays, however deep the water gets."
+    lead = if written.note.is_loosened { "You loosened it, but it's" } else { "It's" }
+    return "{lead} a cadence note, so it stays, however deep the water gets."
   }
 
   if levels[last_stuck].is_backbone {
     return "It stays in the backbone as its phrase's head, the firmest of the phrase's skeleton notes that aren't cadence notes."
   }
 
-  if last_stuck == levels.size - 1 { return "It's part of the skeleton." }
+  if last_stuck == levels.size - 1 {
+    if written.note.is_loosened {
+      return "It stays in the skeleton, since the tune needs an opening."
+    }
+
+    return "It's part of the skeleton."
+  }
+
   (rise, cause) = if levels[last_stuck + 1].is_backbone {
     ("at the backbone", " {why_not_in_backbone(levels[last_stuck], written)}")
   } else {
-    ("at level {last_stuck + 1}", "")
+    ("at level {last_stuck + 1}", why_no_sooner(levels[..last_stuck], written))
   }
 
   if depth <= last_stuck { return "It will float off {rise}.{cause}" }
@@ -214,7 +227,22 @@ fn fate(levels: [Level], depth: Int, last_stuck: Size, written: Stamp) -> Text {
   "It floated off {rise}, and {name_of(cover)} has taken its place.{cause}"
 }
 
+// Explains why a loosened note outlasted the rises from the `earlier` levels.
+fn why_no_sooner(earlier: [Level], written: Stamp) -> Text {
+  has_waited = written.note.is_loosened and earlier.any(level => {
+    level.stamps.find_where(stamp => stamp.id == written.id) is some(at)
+      and waits_for_passing_note(level, at)
+  })
+
+  if not has_waited { return "" }
+  " It's held until then because a passing note always leaves before the two notes it connects."
+}
+
 fn why_not_in_backbone(skeleton: Level, written: Stamp) -> Text {
+  if written.note.is_loosened {
+    return "It's part of the skeleton, since the tune needs an opening, but a loosened note is never its phrase's head."
+  }
+
   if written.note.pitch is not none
       and head_of(skeleton, written.phrase) is some(head)
       and skeleton.stamps.find_where(stamp => stamp.id == written.id) is some(at) {
@@ -248,7 +276,9 @@ fn reasons(level: Level, at: Size) -> List<Reason> {
     found.push(Reason { label: "Ends the tune", points: strength.ending })
   }
 
-  if is_passing(level, at) {
+  if stamp.is_loose() {
+    found.push(Reason { label: "You loosened it", points: -strength.total() })
+  } else if is_passing(level, at) {
     found.push(Reason { label: "Merely passes", points: -strength.total() })
   }
 

@@ -1,5 +1,5 @@
 import ../music/notation { written }
-import ./helpers { improvise, punctuate, pushed_to, syncopate }
+import ./helpers { improvise, loosen_some, punctuate, pushed_to, syncopate }
 import ./soak { soak }
 
 const tune = written("4/4 (C) C4:8 D4:8 E4:4 G4:4 r:4 | F4:4 E4:2.")
@@ -272,4 +272,41 @@ test "at the backbone, a stamp has the skeleton's points, and is told why it sta
   ]
   expect verdict_on(levels, 0, 0)?.fate
     == "It will float off at the backbone. It's part of the skeleton, but {lost} is firmer."
+}
+
+fn dry_verdict(text: Str, id: Int) -> Text {
+  verdict = verdict_on(soak(written("4/4 {text}")), 0, id) else panic("it has that stamp")
+  "{verdict.figure.title}, {verdict.grip}. {verdict.story} {verdict.fate}"
+}
+
+test "a loosened note is told so, and why it stays if it does" {
+  loose = "Loosened note, 0. You loosened it, so it has no grip."
+  expect dry_verdict("G4:1 A4:1? G4:1", 1) == "{loose} It will float off at level 1."
+  expect dry_verdict("(C) F4:4? C4:2.? (F) A4:1", 1)
+    == "{loose} It stays in the skeleton, since the tune needs an opening."
+  expect dry_verdict("key=C C4:1? E4:1", 0)
+    == "{loose} It will float off at the backbone. It's part of the skeleton, since the tune needs an opening, but a loosened note is never its phrase's head."
+  expect dry_verdict("(C) C4:4 D4:4 E4:2? G4:1", 2)
+    == "{loose} It will float off at level 2. It's held until then because a passing note always leaves before the two notes it connects."
+  expect dry_verdict("(C) C4:4 D4:4? E4:2", 1)
+    == "Passing note, 0. You loosened it, and it merely fills in the steps from C4 to E4. It will float off at level 1."
+  expect dry_verdict("key=C (C) E4:1 (G7) G4:2 D4:2? (C) C4:1", 2)
+    == "Approach note, 16. It approaches its phrase's closing note, in a perfect authentic cadence. You loosened it, but it's a cadence note, so it stays, however deep the water gets."
+}
+
+test "just the loosened notes are said to be, and any that outlasts the first rise is told why" {
+  has_key = each(false, true)
+  for seed in 0..100 {
+    levels = soak(loosen_some(if has_key { punctuate(seed) } else { improvise(seed) }, seed))
+    for depth in 0..levels.size {
+      for stamp in levels[0].stamps {
+        verdict = verdict_on(levels, depth, stamp.id) else panic("every stamp has a verdict")
+        expect (verdict.story + verdict.fate).contains("You loosened it") == stamp.note.is_loosened
+        if not stamp.note.is_loosened { continue }
+        causes = ["cadence note", "needs an opening", "a passing note always leaves"]
+        stays = skeleton_depth(levels) == 0 or levels[1].has(stamp.id)
+        expect causes.count(cause => verdict.fate.contains(cause)) == if stays { 1 } else { 0 }
+      }
+    }
+  }
 }
