@@ -25,7 +25,7 @@ test "while soaking, the keys move the water and G means glue" {
 test "the help lists the keys that work now" {
   tab = open_tab("/")
   tab.click("Keyboard shortcuts")
-  expect tab.texts(css("dialog kbd.shortcut")) == ["P", "W", "S", "G"]
+  expect tab.texts(css("dialog kbd.shortcut")) == ["P", "W", "S", "G", "L"]
 }
 
 test "random clicking and typing never breaks the page" {

@@ -14,6 +14,17 @@ pub fn resized(note: Note, steps: Int) -> Note? {
   Note { ..note, length: try Length.all.get(Int(note.length) + steps) }
 }
 
+// Gluing a loosened note presses it back.
+pub fn with_glue_toggled(note: Note) -> Note {
+  Note { ..note, is_glued: not note.is_glued, is_loosened: false }
+}
+
+// Loosening takes off any glue. A rest can't be loosened.
+pub fn with_loosening_toggled(note: Note) -> Note? {
+  if note.pitch is none { return none }
+  Note { ..note, is_glued: false, is_loosened: not note.is_loosened }
+}
+
 // A typed letter has no octave, so it takes the one that's closest to the note before it.
 pub fn nearest_pitch(name: Name, earlier: [Note]) -> Pitch {
   previous = earlier.filter_map(note => note.pitch).last() else return Pitch { name, octave: 4 }

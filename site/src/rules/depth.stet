@@ -1,8 +1,8 @@
 import ./level { Level }
 
-// Glue can add or remove whole levels, so the same number may then mean much deeper water. Returns
-// the depth in `levels` that disturbs the fewest stamps of `before`, apart from the one that was
-// glued or unglued.
+// Gluing or loosening can add or remove whole levels, so the same number may then mean much deeper
+// water. Returns the depth in `levels` that disturbs the fewest stamps of `before`, apart from the
+// one that was changed.
 pub fn matching_depth(levels: [Level], before: Level, depth_before: Int, changed_id: Int) -> Int {
   claim 0 <= result < levels.size
 

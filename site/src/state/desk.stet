@@ -1,6 +1,7 @@
 // The tune that's in the basin, and how deep the water is.
 import extra/undo
 import widgets/toasts
+import ../music/editing { with_glue_toggled, with_loosening_toggled }
 import ../music/samples { Choice }
 import ../music/tune { Note, Tempo, Tune }
 import ../rules/depth { matching_depth }
@@ -93,8 +94,12 @@ pub fn deselect() { @selected = none }
 
 pub fn toggle_glue() {
   id = @selected else return
-  note = @tune.notes[id]
-  annotate(id, Note { ..note, is_glued: not note.is_glued })
+  annotate(id, with_glue_toggled(@tune.notes[id]))
+}
+
+pub fn toggle_loosening() {
+  id = @selected else return
+  if with_loosening_toggled(@tune.notes[id]) is some(note) { annotate(id, note) }
 }
 
 pub fn can_mark(id: Size) -> Bool { @tune.key is not none and @tune.notes[id].pitch is not none }
@@ -104,7 +109,7 @@ pub fn toggle_mark(id: Size) {
   if can_mark(id) { annotate(id, Note { ..note, is_marked: not note.is_marked }) }
 }
 
-// Changes a note's glue or its mark, without draining the water.
+// Changes a note's glue, its loosening or its mark, without draining the water.
 fn annotate(id: Size, note: Note) {
   (shown, before) = (copy @tune, copy @level)
   @history.record(Version { tune: shown, era: @era })

@@ -10,6 +10,7 @@ pub type Act =
   | play
   | pour(Int)
   | glue
+  | loosen
   | add(Letter)
   | rest
   | use(Length)
@@ -27,6 +28,7 @@ fn soaking_commands() -> List<Command<Act>> {
     Command { id: Act.pour(1), label: "Raise the water", keys: "w" },
     Command { id: Act.pour(-1), label: "Lower the water", keys: "s" },
     Command { id: Act.glue, label: "Glue or unglue the tapped stamp", keys: "g" },
+    Command { id: Act.loosen, label: "Loosen the tapped note, or press it back", keys: "l" },
   ]
 }
 
@@ -59,6 +61,7 @@ pub fn press(event: KeyEvent) {
     :play => player.toggle()
     :pour(levels) => desk.fill_to(desk.depth + levels)
     :glue => desk.toggle_glue()
+    :loosen => desk.toggle_loosening()
     :add(letter) => pen.add_nearest(letter)
     :rest => pen.add(none)
     :use(length) => pen.set_length(length)
@@ -74,7 +77,7 @@ fn is_meant_for_control(act: Act) -> Bool {
   match act {
     :nudge(_) => has_focus("[type=range]") or has_focus("[role=dialog]")
     :add(_) | :rest | :use(_) | :remove => has_focus("[role=dialog]")
-    :play | :pour(_) | :glue | :travel(_) => false
+    :play | :pour(_) | :glue | :loosen | :travel(_) => false
   }
 }
 

@@ -9,6 +9,7 @@ pub view StampButton(written: Stamp, stuck: Stamp?, layout: Layout) {
   shown = stuck else written
   pitch = written.note.pitch
   state = if stuck is none { ", floating" } else if written.note.is_glued { ", glued" } else { "" }
+  loosened = if written.note.is_loosened { ", loosened" } else { "" }
   degree = if pitch is some(it) { desk.tune.key?.degree_of(it.name).label() } else { none }
   is_tapped = desk.selected == written.id
   is_served = desk.verdict?.served.has(written.id) else false
@@ -20,10 +21,11 @@ pub view StampButton(written: Stamp, stuck: Stamp?, layout: Layout) {
       stuck is some(it) and player.playhead is some(tick) and it.start <= tick < it.end
     }
     class.glued={written.note.is_glued}
+    class.loosened={written.note.is_loosened}
     class.served={is_served}
     aria-pressed={is_tapped}
     id="stamp-{written.id}"
-    aria-label="Stamp {written.id + 1}, {pitch?.label() else "rest"}{state}"
+    aria-label="Stamp {written.id + 1}, {pitch?.label() else "rest"}{state}{loosened}"
     aria-description={degree.map(it => "Degree {it}")}
     data-letter={pitch?.name.letter.name else "rest"}
     style.left="{layout.across(shown.start)}%"

@@ -66,6 +66,12 @@ view Explanation(verdict: Verdict) {
         <Icon name={icons.pipette}/>
         if stamp.note.is_glued { "Peel the glue off" } else { "Glue it down" }
       </button>
+      if stamp.note.pitch is not none {
+        <button on.click={desk.toggle_loosening()}>
+          <Icon name={icons.sticker}/>
+          if stamp.note.is_loosened { "Press it back" } else { "Loosen it" }
+        </button>
+      }
       if desk.can_mark(stamp.id) { <MarkButton id={stamp.id}/> }
     </div>
   </div>
