@@ -1,5 +1,5 @@
-import test_tabs { BrowserTab, css }
-import ./helpers { SilentSpeaker, click_each, open_tune, stuck }
+import test_tabs { BrowserTab, css, open_blank_tab, open_tab }
+import ./helpers { SilentSpeaker, click_each, open_tune, send_to_friend, stuck }
 import ./sound/speaker { Speaker }
 
 with test_tabs, Speaker = SilentSpeaker {}
@@ -108,4 +108,43 @@ test "a rest can't be loosened, and L leaves it its glue" {
   // It wasn't a step either, so Undo goes back to before the link.
   click_each(tab, ["Edit the tune", "Undo"])
   expect stuck(tab) == ""
+}
+
+test "loosening survives a reload and a link, and is worth a question before it's erased" {
+  set_time_limit(120s)
+  var tab = open_tab("/")
+  tab.type("Envelope", "Ode to Joy")
+  loosen(tab, "Stamp 1, F♯4")
+  click_each(tab, ["Edit the tune", "Restore the original", "Keep mine"])
+  click_each(tab, ["Clear", "Keep mine", "Soak it"])
+  for moment in ["loosened", "reloaded", "sent"] {
+    if moment == "reloaded" { tab.reload() }
+    if moment == "sent" { tab = send_to_friend(tab) }
+    click_each(tab, ["Raise the water", "Stamp 1, F♯4, floating, loosened"])
+    expect is_told(tab, "It floated off at level 1, and F♯4 has taken its place.")
+    expect stuck(tab).starts_with("F♯3 A1 ") and tab.is_visible("Stamp 2, F♯4")
+  }
+}
+
+test "a link asks before it replaces a tune whose only change is a loosened note" {
+  tab = open_tune("4/4 C4:2 E4:2")
+  loosen(tab, "Stamp 2, E4")
+  tab.visit("/#4/4_G4:2_end")
+  tab.click("Keep mine")
+  expect tab.is_visible("Stamp 2, E4, loosened")
+}
+
+test "loosening moves with its note" {
+  tab = open_tune("4/4 C4:2 E4:2? G4:2")
+  click_each(tab, ["Edit the tune", "Stamp 1, C4", "Remove", "Higher", "Longer", "D4"])
+  expect stuck(tab) == "D1 F3 G2" and tab.texts(css(".loosened b")) == ["F"]
+}
+
+test "a tune that was saved before there was loosening opens whole, with nothing loosened" {
+  tab = open_blank_tab()
+  saved = "4/4 tempo=96 key=G (G) G4:2! B4:2 (D) A4:1; (G) G4:1"
+  tab.store(:local, "tunes", `{"by_name":{"disguise":"` + saved + `"},"unread":[]}`)
+  tab.visit("/")
+  expect stuck(tab) == "G2 B2 A4 G4" and tab.count(css(".loosened")) == 0
+  expect tab.texts(css(".glued b")) == ["G"] and tab.texts(css(".spelling b")) == ["1 2 | 1"]
 }
