@@ -1,5 +1,5 @@
 import test_tabs { BrowserTab, css, open_tab, wait }
-import ./helpers { SilentSpeaker, click_each, open_own_tune }
+import ./helpers { SilentSpeaker, click_each, open_own_tune, open_tune }
 import ./sound/speaker { Speaker }
 
 with test_tabs, Speaker = SilentSpeaker {}
@@ -12,6 +12,16 @@ test "soaking and writing both fit a phone" {
   for label in ["Raise the water", "Stamp 1, C4", "Edit the tune"] {
     tab.click(label)
     expect not tab.overflows_horizontally(css("html"))
+  }
+}
+
+test "a loosened stamp's verdict and buttons fit a phone, stuck or floating" {
+  tab = open_tune("4/4 key=C (C) C4:4 G4:4? E4:2 C4:1")
+  tab.resize(360, 740)
+  for label in ["Stamp 2, G4, loosened", "Raise the water"] {
+    tab.click(label)
+    expect tab.texts(css(".loosened b")) == ["G"] and is_on_phone(tab, "Press it back")
+    expect not tab.overflows_horizontally(css("html, #verdict"))
   }
 }
 

@@ -99,6 +99,26 @@
   background: radial-gradient(circle at 35% 30%, #fff8dc 0 10%, #f6c445 35%, #c88a0a);
 }
 
+/* A loosened stamp has a corner folded back, which tilts with the paper when it floats. */
+.loosened .paper { clip-path: polygon(0 0, calc(100% - 16px) 0, 100% 16px, 100% 100%, 0 100%) }
+
+.loosened .bobber::after {
+  content: "";
+  position: absolute;
+  top: 0;
+  right: 0;
+  width: 16px;
+  height: 16px;
+  border-bottom-left-radius: 4px;
+  background: linear-gradient(to top right, #fffefa 15%, #cdbb8e 50%, transparent 50%);
+  filter: drop-shadow(-1px 1px 1px #1d1408aa);
+}
+
+/* It's creased too, since on a phone a long stamp's corner may be out of view. */
+.loosened .face {
+  background: repeating-linear-gradient(45deg, #00000047 0 5px, transparent 5px 12px), var(--ink);
+}
+
 .stamp.sounding {
   translate: 0 -4px;
   filter: brightness(1.2) drop-shadow(0 0 7px #fff3a8) drop-shadow(0 2px 2px #3d2a1288);
