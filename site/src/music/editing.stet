@@ -16,11 +16,18 @@ pub fn resized(note: Note, steps: Int) -> Note? {
 
 // Gluing a loosened note presses it back.
 pub fn with_glue_toggled(note: Note) -> Note {
+  claim result.is_glued != note.is_glued and not result.is_loosened
+  claim never panics
+
   Note { ..note, is_glued: not note.is_glued, is_loosened: false }
 }
 
 // Loosening takes off any glue. A rest can't be loosened.
 pub fn with_loosening_toggled(note: Note) -> Note? {
+  claim (result is none) == (note.pitch is none)
+  claim if result is some(it) { it.is_loosened != note.is_loosened and not it.is_glued }
+  claim never panics
+
   if note.pitch is none { return none }
   Note { ..note, is_glued: false, is_loosened: not note.is_loosened }
 }

@@ -13,8 +13,7 @@ pub data Note {
   is_glued: Bool = false,
   is_loosened: Bool = false,
   is_marked: Bool = false,
-}
-  where (pitch is not none or not (is_marked or is_loosened)) and not (is_glued and is_loosened)
+} where (pitch is not none or not (is_marked or is_loosened)) and not (is_glued and is_loosened)
 
 // Quarter notes a minute.
 pub type Tempo = Int where 40 <= it <= 180

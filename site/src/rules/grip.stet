@@ -1,6 +1,6 @@
 // How firmly each note is stuck, and which ones the next rise of the water takes.
 import ./level { Level, Stamp }
-import ./loosening { opening_of, waits_for_passing_note }
+import ./loosening { is_connected, is_opening, opening_of, waits_for_passing_note }
 import ./passing { is_passing }
 import ./strength { strength_of }
 
@@ -61,6 +61,7 @@ spec fn outranks(level: Level, at: Size, other: Size) -> Bool {
     return stamp.is_cadence_note()
   }
 
+  if is_opening(level, at) != is_opening(level, other) { return is_opening(level, at) }
   if grip_of(level, at) == grip_of(level, other) { return at < other }
   grip_of(level, at) > grip_of(level, other)
 }
@@ -80,8 +81,10 @@ pub fn can_lift(level: Level, at: Size) -> Bool {
   is_passing(level, at) or leader_of(level, at) != at
 }
 
-// Whether this stamp is glued, is a cadence note, or is a main note that doesn't pass.
+// Whether this stamp is glued, is a cadence note, or is a main note that doesn't pass. A loosened
+// note has to be the opening, or be waiting for a passing note.
 pub spec fn is_anchored(level: Level, at: Size) -> Bool {
+  if level.stamps[at].is_loose() { return is_opening(level, at) or is_connected(level, at) }
   level.stamps[at].note.is_glued
     or level.stamps[at].is_cadence_note()
     or (is_main(level, at) and not is_passing(level, at))

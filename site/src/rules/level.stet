@@ -125,6 +125,12 @@ pub fn Level.dry(tune: Tune) -> Level {
 
 // Has each stamp remember its present points, before it can grow.
 pub fn Level.with_dry_points(self) -> Level {
+  claim result.ticks == @ticks and result.bars == @bars and not result.is_backbone
+  claim result.stamps.size == @stamps.size
+  claim every at, stamp in result.stamps {
+    stamp == Stamp { ..@stamps[at], dry_points: strength_of(self, at).total() }
+  }
+
   stamps = List.filled_by(@stamps.size, at => {
     Stamp { ..@stamps[at], dry_points: strength_of(self, at).total() }
   })

@@ -4,6 +4,7 @@ import ./backbone { backbone_of, has_backbone, is_backbone_of }
 import ./cadence { phrased }
 import ./grip { can_lift, grip_of, is_anchored, is_main, leader_of, loosest_grip }
 import ./level { Level, fills, is_subset, no_note_overreaches, shares_out_gaps }
+import ./loosening { is_connected, is_opening, opening_of }
 import ./passing { connected_by, is_passing }
 
 // Returns every level, from the tune as written to its skeleton, and then any backbone.
@@ -24,6 +25,13 @@ pub fn soak(tune: Tune) -> List<Level> {
     is_subset(result[depth], result[depth - 1])
       and passing_notes_leave_first(result[depth], result[depth - 1])
       and glue_holds(result[depth], result[depth - 1])
+  }
+
+  // Only a cadence keeps a loosened note in the backbone.
+  claim every level in result {
+    if level.is_backbone {
+      every stamp in level.stamps { not stamp.is_loose() }
+    }
   }
 
   claim terminates
@@ -81,10 +89,40 @@ fn wash(level: Level) -> Level? {
     grip_of(level, at) > loosest or not can_lift(level, at)
   })
 
-  // Something stays, since the first note never passes, and its main note is held or no looser.
-  prove stays[leader_of(level, 0)]
+  // The notes that a passing note connects either have more grip, or are loosened and wait for it.
+  prove every at, stamp in level.stamps {
+    if is_passing(level, at) and not stamp.note.is_glued {
+      (from, to) = connected_by(level, at)
+      loosest == 0 and not stays[at] and stays[from] and stays[to]
+    }
+  }
 
+  proof first_region_is_held(level)
   level.keeping(stays)
+}
+
+// However much is loosened, the tune keeps something to begin with.
+proof fn first_region_is_held(level: Level) {
+  require level.stamps.size > 0
+  claim any at, stamp in level.stamps {
+    stamp.region == level.stamps[0].region and is_anchored(level, at)
+  }
+
+  // If the main note can be lifted, a loosened one is the opening, or waits for a passing note.
+  spec first = level.stamps[0].region
+  prove is_main(level, leader_of(level, 0))
+  prove if opening_of(level) is some(at) {
+    level.stamps[at].region == first and is_anchored(level, at)
+  }
+
+  prove every at, stamp in level.stamps {
+    if stamp.region == first and is_passing(level, at) and not stamp.note.is_glued {
+      from = connected_by(level, at).0
+      level.stamps[from].region == first
+        and not is_passing(level, from)
+        and is_connected(level, from)
+    }
+  }
 }
 
 spec fn follows(deeper: Level, level: Level) -> Bool {
@@ -99,6 +137,7 @@ spec fn follows(deeper: Level, level: Level) -> Bool {
     and glue_holds(deeper, level)
     and cadences_hold(deeper, level)
     and main_notes_stay(deeper, level)
+    and loosened_notes_leave(deeper, level)
 }
 
 // Each passing note that isn't glued has gone, and the two that it connects haven't.
@@ -163,13 +202,24 @@ proof fn cadence_notes_go_on(deeper: Level, level: Level, dry: Level) {
 
 spec fn main_notes_stay(deeper: Level, level: Level) -> Bool {
   every at, stamp in level.stamps {
-    if is_main(level, at) and not is_passing(level, at) { deeper.has(stamp.id) }
+    if is_main(level, at) and not is_passing(level, at) and not stamp.is_loose() {
+      deeper.has(stamp.id)
+    }
+  }
+}
+
+spec fn loosened_notes_leave(deeper: Level, level: Level) -> Bool {
+  every at, stamp in level.stamps {
+    if stamp.is_loose() {
+      deeper.has(stamp.id) == (is_opening(level, at) or is_connected(level, at))
+    }
   }
 }
 
 spec fn is_skeleton(level: Level) -> Bool {
   every at, stamp in level.stamps {
-    stamp.note.is_glued or stamp.is_cadence_note() or is_main(level, at)
+    (stamp.note.is_glued or stamp.is_cadence_note() or is_main(level, at))
+      and (not stamp.is_loose() or is_opening(level, at))
   }
 }
 

@@ -163,6 +163,7 @@ fn figure_story(level: Level, at: Size) -> Text {
 fn advantage_over(level: Level, at: Size) -> Text {
   require at < level.stamps.size
   proved require level.stamps[at].note.pitch is not none and leader_of(level, at) != at
+  proved require not level.stamps[at].note.is_loosened and not is_passing(level, at)
 
   spec winner = leader_of(level, at)
   claim match result {
