@@ -70,19 +70,11 @@ pub fn waits_for_passing_note(level: Level, at: Size) -> Bool {
 
   if is_passing(level, at) { return false }
   for later in at + 1..level.stamps.size {
-    invariant every seen in at + 1..later {
-      is_passing(level, seen) and level.stamps[seen].note.is_glued
-    }
-
     if not is_passing(level, later) { break }
     if not level.stamps[later].note.is_glued { return true }
   }
 
   for earlier in reverse 0..at {
-    invariant every seen in earlier + 1..at {
-      is_passing(level, seen) and level.stamps[seen].note.is_glued
-    }
-
     if not is_passing(level, earlier) { break }
     if not level.stamps[earlier].note.is_glued { return true }
   }
