@@ -50,3 +50,7 @@ test "a note that passes is never the opening, and one that waited for it can be
 test "the opening isn't overtaken by a note that grows while it waits" {
   expect rises("(C) C4:16? D4:8.? E4:2.? G4:1") == "C4 E12 G16, E16 G16"
 }
+
+test "an opening that comes to pass leaves before the note that waited, which opens instead" {
+  expect rises("pickup=2 C4:16? C#4:8.? D4:4? E4:1") == "C4 D4 E16, C8 E16"
+}
