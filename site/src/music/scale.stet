@@ -29,6 +29,10 @@ pub fn keys_to_offer(present: Key?) -> List<Key> {
 
 // This goes by sound if it can, since someone who means B♭ may well enter A♯, and else by letter.
 pub fn Key.degree_of(self, name: Name) -> Degree {
+  spec below = (@tonic.semitone() - name.semitone()).floor_mod(12)
+  claim if @mode == :minor and below == 1 { result.number == 7 and result.shift == 1 }
+  claim if @mode == :minor and below == 3 { result.number == 6 and result.shift == 1 }
+
   above = (name.semitone() - @tonic.semitone()).floor_mod(12)
   if @mode.semitones.find(above) is some(step) { return Degree { number: step + 1 } }
   letters = (Int(name.letter) - Int(@tonic.letter)).floor_mod(7)
