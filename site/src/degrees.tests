@@ -9,7 +9,7 @@ test "a key puts degrees on the notes and numerals on the chords, and is saved a
   tab.click("Edit the tune")
   expect analysis(tab) == ["", ""] and tab.value("Key") == ""
   tab.type("Key", "F♯ minor")
-  expected: List<Text> = ["3 ♭1 2 ♭2", "i V7 ♭II"]
+  expected: List<Text> = ["3 ♯7 2 ♭2", "i V7 ♭II"]
   expect analysis(tab) == expected
   tab.reload()
   expect analysis(tab) == expected and stuck(tab) == "A2 –1 F1 G♯2 G2"

@@ -5,15 +5,15 @@ fn at(letter: Letter, octave: Octave, accidental: Accidental = :natural) -> Pitc
 expect at(:c, 4).midi() == 60
 expect at(:c, 5, accidental: :flat).midi() == 71
 
-test "a step goes by spelling, and crosses octaves" {
-  expect at(:b, 4).step_to(at(:c, 5)) == :up
-  expect at(:e, 4).step_to(at(:d, 4)) == :down
-  expect at(:f, 4).step_to(at(:f, 4, accidental: :sharp)) == :up
-  expect at(:f, 4).step_to(at(:g, 4, accidental: :sharp)) == :up
-  expect at(:f, 4).step_to(at(:a, 4, accidental: :flat)) is none
-  expect at(:a, 4, accidental: :sharp).step_to(at(:c, 5)) == :up
-  expect at(:c, 4).step_to(at(:d, 5)) is none
-  expect at(:g, 4, accidental: :sharp).step_to(at(:a, 4, accidental: :flat)) is none
+test "with no key, a step goes by spelling, and crosses octaves" {
+  expect at(:b, 4).step_to(at(:c, 5), none) == :up
+  expect at(:e, 4).step_to(at(:d, 4), none) == :down
+  expect at(:f, 4).step_to(at(:f, 4, accidental: :sharp), none) == :up
+  expect at(:f, 4).step_to(at(:g, 4, accidental: :sharp), none) == :up
+  expect at(:f, 4).step_to(at(:a, 4, accidental: :flat), none) is none
+  expect at(:a, 4, accidental: :sharp).step_to(at(:c, 5), none) == :up
+  expect at(:c, 4).step_to(at(:d, 5), none) is none
+  expect at(:g, 4, accidental: :sharp).step_to(at(:a, 4, accidental: :flat), none) is none
 }
 
 test "the black keys are spelled either way" {

@@ -28,6 +28,7 @@ pub fn keys_to_offer(present: Key?) -> List<Key> {
 }
 
 // This goes by sound if it can, since someone who means B♭ may well enter A♯, and else by letter.
+// A minor key's raised 6 and 7 go by sound too, since the editor has no E♯ or B♯.
 pub fn Key.degree_of(self, name: Name) -> Degree {
   spec below = (@tonic.semitone() - name.semitone()).floor_mod(12)
   claim if @mode == :minor and below == 1 { result.number == 7 and result.shift == 1 }
@@ -35,6 +36,8 @@ pub fn Key.degree_of(self, name: Name) -> Degree {
 
   above = (name.semitone() - @tonic.semitone()).floor_mod(12)
   if @mode.semitones.find(above) is some(step) { return Degree { number: step + 1 } }
+  if @mode == :minor and above == 9 { return Degree { number: 6, shift: 1 } }
+  if @mode == :minor and above == 11 { return Degree { number: 7, shift: 1 } }
   letters = (Int(name.letter) - Int(@tonic.letter)).floor_mod(7)
   Degree { number: letters + 1, shift: (above - @mode.semitones[letters] + 6).floor_mod(12) - 6 }
 }
@@ -52,6 +55,9 @@ table numeral_suffix(quality: Quality) -> Str {
   :major_seventh              => "maj7"
   :diminished                 => "°"
 }
+
+// The scale goes round, so 7 and 1 are neighbors.
+pub fn Degree.is_next_to(self, other: Degree) -> Bool { (@number - other.number).abs() is 1 | 6 }
 
 pub fn Degree.label(self) -> Text { "{@signs()}{@number}" }
 

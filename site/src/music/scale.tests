@@ -8,7 +8,7 @@ fn degrees(text: Str) -> Text {
 test degrees {
   "key=C G#4:4 Ab4:4 B4:4 Bb4:4"  => "♯5 ♭6 7 ♭7"
   "key=F A4:4 A#4:4 Bb4:4 B4:4"   => "3 4 4 ♯4"
-  "key=Am G4:4 G#4:4 F#4:4 Ab4:4" => "7 ♯7 ♯6 ♭1"
+  "key=Am G4:4 G#4:4 F#4:4 Ab4:4" => "7 ♯7 ♯6 ♯7"
   "key=D F4:4 Gb4:4 C4:4 C#4:4"   => "♭3 3 ♭7 7"
   "key=C B#4:4 Cb4:4 E#4:4"       => "1 7 4"
   "key=D# Gb4:4 F#4:4"            => "♭♭4 ♭3"

@@ -29,6 +29,7 @@ pub spec fn is_backbone_of(backbone: Level, skeleton: Level) -> Bool {
   backbone.is_backbone
     and backbone.ticks == skeleton.ticks
     and backbone.bars == skeleton.bars
+    and backbone.key == skeleton.key
     and is_subset(backbone, skeleton)
     and every at, stamp in skeleton.stamps { backbone.has(stamp.id) == belongs(skeleton, at) }
 }

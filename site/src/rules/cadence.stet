@@ -28,6 +28,7 @@ pub fn Role.cadence(self) -> Cadence? {
 pub fn phrased(tune: Tune) -> Level {
   spec written = Level.dry(tune).stamps
   claim result.ticks == tune.ticks() and result.bars == tune.bars and not result.is_backbone
+  claim result.key == tune.key
   claim result.stamps.size == written.size and no_note_overreaches(result)
   claim every at, stamp in result.stamps {
     points = strength_of(Level.dry(tune), at).total()
@@ -140,7 +141,7 @@ fn merit(dry: Level, at: Size, closing: Size) -> (Int, Bool, Bool, Int) {
   stamp = dry.stamps[at]
   is_step = stamp.note.pitch is some(from)
     and dry.stamps[closing].note.pitch is some(to)
-    and from.step_to(to) is not none
+    and from.step_to(to, dry.key) is not none
   bar = dry.bars.number_at(stamp.judged_start())
   (bar, stamp.note.is_glued, is_step, strength_of(dry, at).total())
 }

@@ -42,6 +42,10 @@ test endings {
   "(G7) r:4 D4:4 B3:2 (C) C4:1"      => "3 to 4 perfect"
   "(G7) r:4 D4:4 r:4 B3:4 (C) C4:1"  => "2 to 5 perfect"
 
+  // In C minor, G♯ is 6, so it's a step from ♯7 and a leap from 4.
+  "key=Cm (G7) D4:2 B4:2 (Ab) G#4:1" => "2 to 3 deceptive"
+  "key=Cm (G7) D4:2 F4:2 (Ab) G#4:1" => "1 to 3 deceptive"
+
   // A pushed note goes by the bar and the chord that it's judged in.
   "(G7) D4:2. r:8 G4:1 r:8 (C) C4:1" => "3 to 5 perfect"
   "(G7) D4:2. r:8 (C+2) C4:1 r:8"    => "1 to 3 perfect"

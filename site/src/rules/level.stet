@@ -1,6 +1,7 @@
 // What's left of a tune at one depth of water.
 import ../music/chord { Chord }
 import ../music/rhythm { Bars }
+import ../music/scale { Key }
 import ../music/tune { Note, Tune, regions_are_in_order }
 import ./cadence { Role }
 import ./pushing { Push, is_pushed_to, pushed }
@@ -49,6 +50,7 @@ pub type Level {
   pub readonly stamps: List<Stamp>,
   pub readonly ticks: Int,
   pub readonly bars: Bars,
+  pub readonly key: Key?,
   // Nothing is judged in a backbone, whose stamps may have reached back over bar lines.
   pub readonly is_backbone: Bool = false,
 }
@@ -91,7 +93,7 @@ pub fn Level.dry(tune: Tune) -> Level {
     stamp.id == i and stamp.note == tune.notes[i] and stamp.ticks() == tune.notes[i].length.ticks
   }
 
-  claim result.bars == tune.bars and no_note_overreaches(result)
+  claim result.bars == tune.bars and result.key == tune.key and no_note_overreaches(result)
   claim not result.is_backbone and every stamp in result.stamps { stamp.role is none }
   claim every stamp in result.stamps {
     stamp.chord == tune.chord_at(stamp.judged_start())
@@ -120,12 +122,13 @@ pub fn Level.dry(tune: Tune) -> Level {
     start = end
   }
 
-  Level { stamps, ticks: start, bars: tune.bars }
+  Level { stamps, ticks: start, bars: tune.bars, key: tune.key }
 }
 
 // Has each stamp remember its present points, before it can grow.
 pub fn Level.with_dry_points(self) -> Level {
   claim result.ticks == @ticks and result.bars == @bars and not result.is_backbone
+  claim result.key == @key
   claim result.stamps.size == @stamps.size
   claim every at, stamp in result.stamps {
     stamp == Stamp { ..@stamps[at], dry_points: strength_of(self, at).total() }
@@ -135,13 +138,14 @@ pub fn Level.with_dry_points(self) -> Level {
     Stamp { ..@stamps[at], dry_points: strength_of(self, at).total() }
   })
 
-  Level { stamps, ticks: @ticks, bars: @bars }
+  Level { stamps, ticks: @ticks, bars: @bars, key: @key }
 }
 
 // Gives each stamp its role, and the number of its phrase.
 pub fn Level.with_roles(self, roles: [Role?]) -> Level {
   require roles.size == @stamps.size
   claim result.ticks == @ticks and result.bars == @bars and not result.is_backbone
+  claim result.key == @key
   claim result.stamps.size == @stamps.size
   claim every at, stamp in result.stamps {
     stamp == Stamp { ..@stamps[at], phrase: stamp.phrase, role: roles[at] }
@@ -152,7 +156,7 @@ pub fn Level.with_roles(self, roles: [Role?]) -> Level {
     Stamp { ..@stamps[at], phrase, role: roles[at] }
   })
 
-  Level { stamps, ticks: @ticks, bars: @bars }
+  Level { stamps, ticks: @ticks, bars: @bars, key: @key }
 }
 
 pub fn Level.has(self, id: Int) -> Bool { @stamps.any(stamp => stamp.id == id) }
@@ -168,6 +172,7 @@ pub fn Level.stamp_at(self, tick: Int) -> Stamp? {
 pub fn Level.keeping(self, stays: [Bool]) -> Level {
   require stays.size == @stamps.size and stays.has(true)
   claim result.ticks == @ticks and result.bars == @bars and not result.is_backbone
+  claim result.key == @key
   claim result.stamps.size == stays.count(it => it)
   claim every i, stamp in @stamps { result.has(stamp.id) == stays[i] }
   claim every stamp in result.stamps {
@@ -181,19 +186,20 @@ pub fn Level.keeping(self, stays: [Bool]) -> Level {
 
   kept = pick(@stamps, stays)
   stamps = lengthen(kept, kept.map(stamp => stamp.region), @ticks)
-  Level { stamps, ticks: @ticks, bars: @bars }
+  Level { stamps, ticks: @ticks, bars: @bars, key: @key }
 }
 
 // The same for the last rise, where a stamp reaches back to its chord's start and not its region's.
 pub fn Level.keeping_as_backbone(self, stays: [Bool], tune: Tune) -> Level {
   require stays.size == @stamps.size and stays.has(true)
   claim result.ticks == @ticks and result.bars == @bars and result.is_backbone
+  claim result.key == @key
   claim every i, stamp in @stamps { result.has(stamp.id) == stays[i] }
   claim is_subset(result, self)
 
   kept = pick(@stamps, stays)
   stamps = lengthen(kept, kept.map(stamp => stamp.chord_start(tune) else 0), @ticks)
-  Level { stamps, ticks: @ticks, bars: @bars, is_backbone: true }
+  Level { stamps, ticks: @ticks, bars: @bars, key: @key, is_backbone: true }
 }
 
 pub spec fn is_subset(deeper: Level, level: Level) -> Bool {

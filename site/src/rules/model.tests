@@ -44,6 +44,9 @@ fn cadence_in_c(earlier: Str, goal: Str, melody: Str) -> Cadence? {
   if goal.starts_with("A") { :deceptive } else { none }
 }
 
+// Between white notes, three semitones is always a third.
+fn is_step_in_c(from: Pitch, to: Pitch) -> Bool { (to.midi() - from.midi()).abs() is 1 | 2 }
+
 fn roles_of(tune: Tune) -> List<Role?> {
   var roles: List<Role?> = tune.notes.map(_ => none)
   for phrase in phrases_of(tune) {
@@ -70,7 +73,7 @@ fn approach_in(tune: Tune, phrase: [Size], change: Int) -> Size? {
   var ids = judged.filter(id => chord.has(pitch_of(tune, id)))
   ids = best_of(ids, id => tune.bars.number_at(judged_at(tune, id)))
   ids = best_of(ids, id => if tune.notes[id].is_glued { 1 } else { 0 })
-  ids = best_of(ids, id => if pitch_of(tune, id).step_to(goal) is none { 0 } else { 1 })
+  ids = best_of(ids, id => if is_step_in_c(pitch_of(tune, id), goal) { 1 } else { 0 })
   best_of(ids, id => strength_of(Level.dry(tune), id).total()).first()
 }
 

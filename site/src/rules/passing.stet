@@ -6,7 +6,7 @@ import ./strength { clashes, strength_of }
 // The step from this note to the next. It's none for a leap, a repeat, a rest or the tune's end.
 pub fn step_after(level: Level, at: Int) -> Direction? {
   from = try level.stamps.get(at)?.note.pitch
-  from.step_to(try level.stamps.get(at + 1)?.note.pitch)
+  from.step_to(try level.stamps.get(at + 1)?.note.pitch, level.key)
 }
 
 pub fn is_stepped_through(level: Level, at: Int) -> Bool {

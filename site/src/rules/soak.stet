@@ -20,6 +20,7 @@ pub fn soak(tune: Tune) -> List<Level> {
 
   // These hold all the way down.
   claim every level in result { fills(level.stamps, tune.ticks()) }
+  claim every level in result { level.key == tune.key }
   claim every level in result { has_every_cadence_note(level, result[0]) }
   claim every depth in 1..result.size {
     is_subset(result[depth], result[depth - 1])
@@ -56,6 +57,7 @@ pub fn skeleton_depth(levels: [Level]) -> Size {
 fn soak_to_skeleton(tune: Tune) -> List<Level> {
   claim result.size > 0 and result[0] == phrased(tune)
   claim every level in result { fills(level.stamps, tune.ticks()) }
+  claim every level in result { level.key == tune.key }
   claim every level in result { no_note_overreaches(level) }
   claim every level in result { level.ticks == tune.ticks() and not level.is_backbone }
   claim every level in result { has_every_cadence_note(level, result[0]) }
@@ -129,6 +131,7 @@ spec fn follows(deeper: Level, level: Level) -> Bool {
   is_subset(deeper, level)
     and 0 < deeper.stamps.size < level.stamps.size
     and deeper.bars == level.bars
+    and deeper.key == level.key
     and not deeper.is_backbone
     and shares_out_gaps(deeper.stamps, level.stamps)
     and passing_notes_leave_first(deeper, level)
