@@ -46,6 +46,34 @@ test "the backbone follows the skeleton, and its verdicts are the skeleton's" {
   expect stuck(tab) == "E8 D8 E2 C2"
 }
 
+test "a cadence survives writing its chords again, however they're spelled" {
+  (tune, cadence, approach, stamps, degrees, numerals) = each(
+    (
+      "key=C (C) E4:1 (G7) D4:1 (C) C4:1 (C) C4:1",
+      "Perfect authentic",
+      "D4",
+      "E4 D8 C4",
+      "C major: 3 2 1",
+      "I V7 I",
+    ),
+    (
+      "key=F (F) A4:1 (Bb) D5:1 (A#) r:1 (F) C5:1 (F) A4:1",
+      "Plagal",
+      "D5",
+      "A4 D12 A4",
+      "F major: 3 6 3",
+      "I IV I",
+    ),
+  )
+  tab = open_tune("4/4 {tune}")
+  expect cadences(tab) == [cadence]
+  flood(tab)
+  expect stuck(tab) == stamps and spelling(tab) == "The backbone in {degrees}"
+  expect tab.texts(css(".postmark:not(.washed) .numeral")).join(" ") == numerals
+  tab.click("Stamp 2, {approach}")
+  expect tab.texts(css("#verdict h2")) == ["Approach note {approach} in bar 2"]
+}
+
 test "with no backbone the skeleton is spelled, and with no key or no note nothing is" {
   (notes, expected) = each(
     ("key=C (C) E4:1 (G7) G4:2 F4:4 D4:4 (C) C4:1", "The skeleton in C major: 3 2 1"),
