@@ -1,4 +1,7 @@
+import random
 import ../music/notation { written }
+import ../music/pitch { Accidental, Letter }
+import ./helpers { punctuate }
 
 // Each cadence note's number as the page counts them, and after a closing note's, its cadence.
 fn endings(text: Str) -> Text {
@@ -59,6 +62,32 @@ test endings {
 
   "C4:4; D4:4 E4:4; r:4"             => "1 none 3 none"
   "(G) r:1"                          => ""
+}
+
+// Writes the chord that's sounding again on some bar lines, under any name that sounds the same.
+fn restate_some(tune: Tune, seed: Int) -> Tune {
+  var dice = random.new(seed + 4), restated = tune
+  names = Letter.all.flat_map(letter => Accidental.all.map(accidental => Name { letter, accidental }))
+  for tick in 0..tune.ticks() {
+    if tune.bars.place_at(tick) != :downbeat or dice.below(3) > seed % 3 { continue }
+    chord = tune.chord_at(tick) else continue
+    roots = names.filter(name => (name.semitone() - chord.root.semitone()) % 12 == 0)
+    restated.chords[tick] = Chord { ..chord, root: roots[dice.below(roots.size)] }
+  }
+
+  restated
+}
+
+test "writing the same chord again on a bar line changes no cadence and no cadence note" {
+  var approaches = 0
+  for seed in 0..1000 {
+    tune = punctuate(seed)
+    roles = phrased(tune).stamps.map(stamp => stamp.role)
+    expect phrased(restate_some(tune, seed)).stamps.map(stamp => stamp.role) == roles
+    approaches += roles.count(role => role is some(:approach(_)))
+  }
+
+  expect approaches > 200
 }
 
 expect phrased(written("4/4 (G) D4:1; (C) C4:1")).stamps.all(stamp => stamp.role is none)

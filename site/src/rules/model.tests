@@ -19,6 +19,11 @@ fn changes_back_from(tune: Tune, id: Int) -> List<Int> {
   tune.chords.keys().filter(tick => tick <= judged_at(tune, id)).sorted().reversed()
 }
 
+// The same, where chords in a row count as one. A generated root has only one spelling.
+fn harmonies_back_from(tune: Tune, id: Int) -> List<Int> {
+  changes_back_from(tune, id).filter(tick => tune.chord_at(tick - 1) != tune.chord_at(tick))
+}
+
 // The ids of each phrase's notes.
 fn phrases_of(tune: Tune) -> List<List<Size>> {
   var phrases: List<List<Size>> = [[]]
@@ -51,7 +56,7 @@ fn roles_of(tune: Tune) -> List<Role?> {
   var roles: List<Role?> = tune.notes.map(_ => none)
   for phrase in phrases_of(tune) {
     closing = phrase[phrase.size - 1]
-    changes = changes_back_from(tune, closing)
+    changes = harmonies_back_from(tune, closing)
     names = changes.filter_map(tick => tune.chords.get(tick)?.label()) + ["", ""]
     roles[closing] = Role.closing(none)
     cadence = cadence_in_c(names[1], names[0], pitch_of(tune, closing).name.label()) else continue
@@ -69,7 +74,7 @@ fn roles_of(tune: Tune) -> List<Role?> {
 fn approach_in(tune: Tune, phrase: [Size], change: Int) -> Size? {
   chord = try tune.chords.get(change)
   goal = pitch_of(tune, phrase[phrase.size - 1])
-  judged = phrase.filter(id => changes_back_from(tune, id).first() == change)
+  judged = phrase.filter(id => harmonies_back_from(tune, id).first() == change)
   var ids = judged.filter(id => chord.has(pitch_of(tune, id)))
   ids = best_of(ids, id => tune.bars.number_at(judged_at(tune, id)))
   ids = best_of(ids, id => if tune.notes[id].is_glued { 1 } else { 0 })
