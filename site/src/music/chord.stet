@@ -13,6 +13,10 @@ pub data Chord { root: Name, quality: Quality = :major }
 
 pub fn Chord.label(self) -> Text { "{@root.label()}{@quality.suffix}" }
 
+pub fn Chord.sounds_like(self, other: Chord) -> Bool {
+  @quality == other.quality and (@root.semitone() - other.root.semitone()) % 12 == 0
+}
+
 // Its notes, as semitones above the root.
 pub fn Chord.intervals(self) -> List<Int> {
   var intervals: List<Int> = [0, @quality.third, @quality.fifth]

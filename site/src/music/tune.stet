@@ -56,6 +56,19 @@ pub fn Tune.chord_at(self, tick: Int) -> Chord? {
   @chords.get(try @latest_change(tick))
 }
 
+// Leaves out each chord that sounds like the one before it.
+pub fn Tune.without_repeated_chords(self) -> Tune {
+  claim identical(result, Tune { ..self, chords: result.chords })
+
+  var chords = Map<Int, Chord>(), previous: Chord? = none
+  for (start, chord) in @chords.map((start, chord) => (start, chord)).sorted_by(it => it.0) {
+    if previous?.sounds_like(chord) != true { chords[start] = chord }
+    previous = chord
+  }
+
+  Tune { ..self, chords }
+}
+
 // Bar lines and chord changes cut a tune into regions. Returns where the one with `tick` begins.
 pub fn Tune.region_at(self, tick: Int) -> Int {
   claim if tick >= 0 {

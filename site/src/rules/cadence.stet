@@ -41,7 +41,9 @@ pub fn phrased(tune: Tune) -> Level {
 
   dry = Level.dry(tune).with_dry_points()
   key = tune.key else return dry
-  dry.with_roles(roles_in(tune, key, dry))
+
+  // A chord that's written again begins a new region, but it's still one chord in a cadence.
+  dry.with_roles(roles_in(tune.without_repeated_chords(), key, dry))
 }
 
 // Just the marked notes and the last one close phrases, and an approach note is in its chord.
