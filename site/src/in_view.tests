@@ -17,7 +17,7 @@ test "on a short phone, the stamps, the circles and the keys are on the screen t
   tab.type("Envelope", each("Your own tune", "Ode to Joy"))
   if tab.is_visible("Edit the tune") { tab.click("Edit the tune") }
   for key in ["C4", "E4", "G4"] { tab.tap(key) }
-  wait(2s)
+  wait(100ms)
   expect is_within_height(tab, css(".stamp, .slot, .piano"), height)
 }
 
@@ -51,14 +51,14 @@ test "however the editor opens, it shows the whole envelope with the keys, and g
   tab = open_tab("/")
   tab.resize(width, height)
   open_editor(tab, how)
-  wait(2s)
+  wait(100ms)
   expect is_within_height(tab, css(".envelope, .piano"), height)
 
   // Letters go to the list of envelopes if that was used with the editor already open.
   before = tab.count(css(".stamp"))
   if how == :another_envelope { tab.click("C4") } else { tab.press("c") }
   click_each(tab, ["E4", "G4"])
-  wait(2s)
+  wait(100ms)
   expect tab.count(css(".stamp")) == before + 3
   expect is_within_height(tab, css(".envelope, .piano"), height)
 }

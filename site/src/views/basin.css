@@ -20,7 +20,8 @@
   transition: height 0.4s;
 }
 
-.basin.shallow { --height: calc(var(--envelope-height) + 94px) }
+/* This height comes at once, since the page is scrolled to where the keys will be. */
+.basin.shallow { --height: calc(var(--envelope-height) + 94px); transition: none }
 .basin.keyed { --degree-room: 18px; --phrase-room: 30px }
 
 .basin.wet {

@@ -1,4 +1,11 @@
-.piano { display: flex; padding-bottom: 4px; overflow-x: auto; border-top: 5px solid #b3303a }
+.piano {
+  display: flex;
+  padding-bottom: 4px;
+  overflow-x: auto;
+  border-top: 5px solid #b3303a;
+  scroll-margin-bottom: 0.5rem;
+}
+
 .piano:focus { outline: none }
 
 button {
