@@ -1,6 +1,6 @@
 // What's being written or played can be seen, with no scrolling by hand.
 import test_tabs { BrowserTab, css, open_tab, wait }
-import ./helpers { SilentSpeaker, click_each }
+import ./helpers { SilentSpeaker, click_each, open_own_tune }
 import ./sound/speaker { Speaker }
 
 with test_tabs, Speaker = SilentSpeaker {}
@@ -61,4 +61,39 @@ test "however the editor opens, it shows the whole envelope with the keys, and g
   wait(100ms)
   expect tab.count(css(".stamp")) == before + 3
   expect is_within_height(tab, css(".envelope, .piano"), height)
+}
+
+fn is_in_basin(tab: BrowserTab, target: Str) -> Bool {
+  basin = tab.bounding_box(css(".basin"))
+  tab.bounding_boxes(target).all(box => {
+    basin.x <= box.x and box.x + box.width <= basin.x + basin.width
+  })
+}
+
+test "in a wide window, each new stamp and the + are in the basin" {
+  set_time_limit(120s)
+  tab = open_own_tune()
+  tab.resize(each(2560, 3440), 800)
+  for id in 0..30 {
+    tab.press("c")
+    expect is_in_basin(tab, css("#stamp-{id}, .next-stamp"))
+  }
+}
+
+test "in a wide window, each stamp is in the basin while it sounds" {
+  set_time_limit(120s)
+  (title, stamps, ticks, tick) =
+    each(("Ode to Joy", 30, 128, 119ms), ("Variation I, K. 265", 54, 64, 170ms))
+  tab = open_tab("/")
+  tab.resize(each(1920, 2560), 800)
+  tab.type("Envelope", title)
+  tab.click("Play")
+  var seen = Set<Text?>()
+  for _ in 0..=ticks {
+    wait(tick)
+    if tab.count(css(".sounding")) == 0 or not is_in_basin(tab, css(".sounding")) { continue }
+    seen.add(tab.attribute(css(".sounding"), "id"))
+  }
+
+  expect seen.size == stamps
 }
