@@ -1,6 +1,6 @@
 // What's being written or played can be seen, with no scrolling by hand.
 import test_tabs { BrowserTab, css, open_tab, wait }
-import ./helpers { SilentSpeaker, click_each, open_own_tune }
+import ./helpers { SilentSpeaker, click_each, open_own_tune, open_tune }
 import ./sound/speaker { Speaker }
 
 with test_tabs, Speaker = SilentSpeaker {}
@@ -96,4 +96,42 @@ test "in a wide window, each stamp is in the basin while it sounds" {
   }
 
   expect seen.size == stamps
+}
+
+// From a phone, through the widths where a short tune is squeezed, to past the page's widest.
+const widths = [360, 412, 800, 1216, 1440, 1920, 3840]
+
+test "at any width, a new stamp of any length and the + are in the basin" {
+  set_time_limit(120s)
+  tab = open_tune("4/4" + " C4:1".repeat(6))
+  tab.resize(each(widths), 800)
+  tab.click("Edit the tune")
+
+  // The digits choose lengths. A sixteenth doubles each stamp's width, so it comes after the
+  // longest.
+  for added, length in ["8", "2", "7", "3", "8", "4", "1", "5", "6"] {
+    for key in [length, "e"] { tab.press(key) }
+    expect is_in_basin(tab, css("#stamp-{6 + added}, .next-stamp"))
+  }
+
+  // Far from the end, there's only room for the stamp.
+  tab.click("Stamp 6, C4")
+  tab.press("g")
+  wait(2s)
+  expect is_in_basin(tab, css("#stamp-5"))
+}
+
+test "at any width, the playhead is in the basin whenever the envelope follows it" {
+  set_time_limit(120s)
+  tab = open_tune("4/4 tempo=180 C4:16 C4:8." + " E4:2.".repeat(7))
+  tab.resize(each(widths), 800)
+
+  // Neither scrolling before Play nor tapping a stamp for a while leaves the playhead behind.
+  tab.scroll_by(css("#scroller"), 3000.0, 0.0)
+  tab.click("Play")
+  for step in 0..48 {
+    if step == 2 { click_each(tab, ["Stamp 9, E4", "Stamp 9, E4"]) }
+    wait(167ms)
+    expect is_in_basin(tab, css(".playhead"))
+  }
 }
