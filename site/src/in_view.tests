@@ -82,20 +82,17 @@ test "in a wide window, each new stamp and the + are in the basin" {
 
 test "in a wide window, each stamp is in the basin while it sounds" {
   set_time_limit(120s)
-  (title, stamps, ticks, tick) =
-    each(("Ode to Joy", 30, 128, 119ms), ("Variation I, K. 265", 54, 64, 170ms))
+
+  // Each tune lasts as long as 64 of its shortest note.
+  (title, shortest) = each(("Ode to Joy", 238ms), ("Variation I, K. 265", 170ms))
   tab = open_tab("/")
   tab.resize(each(1920, 2560), 800)
   tab.type("Envelope", title)
   tab.click("Play")
-  var seen = Set<Text?>()
-  for _ in 0..=ticks {
-    wait(tick)
-    if tab.count(css(".sounding")) == 0 or not is_in_basin(tab, css(".sounding")) { continue }
-    seen.add(tab.attribute(css(".sounding"), "id"))
+  for _ in 0..64 {
+    wait(shortest)
+    expect is_in_basin(tab, css(".sounding"))
   }
-
-  expect seen.size == stamps
 }
 
 // From a phone, through the widths where a short tune is squeezed, to past the page's widest.
