@@ -2,23 +2,28 @@
 import ../music/pitch { Pitch }
 import ../music/tune { Tune }
 
-// In pixels. An envelope that can't give each stamp this much scrolls sideways.
+// In pixels. An envelope that can't give each stamp and each slot this much scrolls sideways.
 const narrowest_stamp = 30
 
 // In lines and spaces. A tune with a smaller range is centered, so that steps don't look like
 // leaps.
 const least_range = 7
 
-pub data Layout { ticks: Int, tick_width: Int, middle: F64, range: F64 }
+// A place to write a chord. It has the room from its `start` to the next slot, and no more.
+pub data Slot { key start: Int, ticks: Int }
+
+pub data Layout { ticks: Int, tick_width: Int, slots: List<Slot>, middle: F64, range: F64 }
 
 pub fn Layout.new(tune: Tune, is_writing: Bool = false) -> Layout {
   ticks = if is_writing { room_to_write(tune) } else { max(tune.ticks(), 1) }
-  shortest = tune.notes.map(note => note.length.ticks).min() else 2
+  slots: List<Slot> = if is_writing { slots_within(tune, ticks) } else { [] }
+  shortest = (tune.notes.map(note => note.length.ticks) + slots.map(slot => slot.ticks)).min() else 2
   degrees = tune.notes.filter_map(note => note.pitch?.degree())
   (lowest, highest) = (degrees.min() else 0, degrees.max() else 0)
   Layout {
     ticks,
     tick_width: narrowest_stamp / min(shortest, 2),
+    slots,
     middle: F64(lowest + highest) / 2.0,
     range: F64(max(highest - lowest, least_range)),
   }
@@ -29,6 +34,17 @@ fn room_to_write(tune: Tune) -> Int {
   bar = tune.bars.meter.bar
   beyond = max(tune.ticks() - 1, 2 * bar) + 2 * bar
   beyond - tune.bars.ticks_into_bar(beyond)
+}
+
+// There's a slot on each beat. A chord that a new meter has left between beats keeps its slot too.
+fn slots_within(tune: Tune, ticks: Int) -> List<Slot> {
+  starts = List.filled_by(ticks, tick => tick).filter(tick => {
+    tick == 0 or tune.chords.has(tick) or tune.bars.place_at(tick) is not (:offbeat | :between)
+  })
+
+  List.filled_by(starts.size, at => {
+    Slot { start: starts[at], ticks: (starts.get(at + 1) else ticks) - starts[at] }
+  })
 }
 
 // A time, as a percentage of the envelope's width.

@@ -21,6 +21,15 @@ span.postmark, .slot { position: absolute; bottom: calc(5px + var(--phrase-room)
 .vacant { border: 1px dashed; color: #8f7a52; font-weight: 400; rotate: none }
 button.postmark:hover, .vacant:hover { background: #fffaf0 }
 
+/* A button keeps within its slot. A long label may spill over, but takes no clicks there. */
+.slot { container-type: inline-size }
+.slot > button { min-width: min(44px, 100%); max-width: 100%; white-space: nowrap }
+.postmark > * { pointer-events: none }
+
+@container (width < 40px) {
+  .slot .postmark > * { font-size: 11px }
+}
+
 .picker { display: grid; gap: 0.8rem }
 .roots, .qualities { display: grid; grid-template-columns: repeat(6, 1fr); gap: 4px }
 .qualities { grid-template-columns: repeat(3, 1fr) }

@@ -24,15 +24,14 @@ view ChordName(chord: Chord) {
   if desk.tune.key is some(key) { <span class="numeral">{key.numeral_of(chord)}</span> }
 }
 
-// There's a slot on each beat. A chord that a new meter has left between beats keeps its slot too.
 pub view ChordSlots(layout: Layout) {
-  for tick in 0..layout.ticks {
-    chord = desk.tune.chords.get(tick)
-    if chord is none and tick > 0 and desk.tune.bars.place_at(tick) is :offbeat | :between {
-      continue
-    }
-    <span class="slot" style.left="{layout.across(tick)}%">
-      <ChordSlot tick={tick} chord={chord}/>
+  for slot in layout.slots {
+    <span
+      class="slot"
+      style.left="{layout.across(slot.start)}%"
+      style.width="{layout.across(slot.ticks)}%"
+    >
+      <ChordSlot tick={slot.start} chord={desk.tune.chords.get(slot.start)}/>
     </span>
   }
 }
