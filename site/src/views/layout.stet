@@ -17,7 +17,8 @@ pub data Layout { ticks: Int, tick_width: Int, slots: List<Slot>, middle: F64, r
 pub fn Layout.new(tune: Tune, is_writing: Bool = false) -> Layout {
   ticks = if is_writing { room_to_write(tune) } else { max(tune.ticks(), 1) }
   slots: List<Slot> = if is_writing { slots_within(tune, ticks) } else { [] }
-  shortest = (tune.notes.map(note => note.length.ticks) + slots.map(slot => slot.ticks)).min() else 2
+  shortest =
+    (tune.notes.map(note => note.length.ticks) + slots.map(slot => slot.ticks)).min() else 2
   degrees = tune.notes.filter_map(note => note.pitch?.degree())
   (lowest, highest) = (degrees.min() else 0, degrees.max() else 0)
   Layout {
