@@ -1,5 +1,5 @@
 import test_tabs { css, open_tab }
-import ./helpers { SilentSpeaker, analysis, click_each, open_tune, send_to_friend, stuck }
+import ./helpers { SilentSpeaker, analysis, click_each, link_to, open_tune, send_to_friend, stuck }
 import ./sound/speaker { Speaker }
 
 with test_tabs, Speaker = SilentSpeaker {}
@@ -40,7 +40,7 @@ test "a key is work that Clear, Restore and a link all ask about" {
   tab = open_tune("4/4 C4:4")
   tab.click("Edit the tune")
   tab.type("Key", "A minor")
-  tab.visit("/#4/4_C4:4_end")
+  tab.visit(link_to("4/4 C4:4"))
   tab.click("Keep mine")
   tab.type("Envelope", "Greensleeves")
   tab.click("Edit the tune")

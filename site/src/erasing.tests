@@ -1,5 +1,5 @@
 import test_tabs { BrowserTab, css, open_tab, wait }
-import ./helpers { SilentSpeaker, click_each, open_own_tune, stuck }
+import ./helpers { SilentSpeaker, click_each, link_to, open_own_tune, open_tune, stuck }
 import ./sound/speaker { Speaker }
 
 with test_tabs, Speaker = SilentSpeaker {}
@@ -86,7 +86,7 @@ test "neither button costs someone any kind of work, or a step of Undo, unless t
 }
 
 test "Clear asks about a link's tune even if it's untouched, but not about an empty envelope" {
-  tab = open_tab("/#3/4_C4:4_end")
+  tab = open_tune("3/4 C4:4")
   click_each(tab, ["Edit the tune", "Clear", "Clear it", "Clear"])
   expect question(tab) == [] and stuck(tab) == ""
 }
@@ -132,7 +132,7 @@ test "the question goes if another tab changes just the key" {
 test "the question goes if a link opens another envelope, even with the same tune in it" {
   tab = open_own_tune()
   click_each(tab, ["C4", "Clear"])
-  tab.visit("/#4/4_C4:4_end")
+  tab.visit(link_to("4/4 C4:4"))
   expect tab.is_visible("From a link.") and question(tab) == [] and stuck(tab) == "C1"
 }
 

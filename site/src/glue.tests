@@ -1,4 +1,5 @@
 import test_tabs { css, open_tab }
+import ./helpers { open_tune }
 
 with test_tabs
 
@@ -46,7 +47,7 @@ test "gluing the only stamp that a level lifted doesn't float the next level's" 
 }
 
 test "a verdict that's no longer true says when it was" {
-  tab = open_tab("/#4/4_(C)_C4:2_(G)_D4:8_B4:8_(C)_E4:2_end")
+  tab = open_tune("4/4 (C) C4:2 (G) D4:8 B4:8 (C) E4:2")
   tab.type("Water level", "2")
   tab.click("Stamp 2, D4, floating")
   expect tab.texts(css("#verdict .total dd")) == ["0"]
@@ -58,7 +59,7 @@ test "a verdict that's no longer true says when it was" {
 
 test "every floating stamp's verdict names a level where it's stuck with just that sum" {
   set_time_limit(120s)
-  tab = open_tab("/#4/4_(C)_C4:8_D4:8_E4:4_G4:8_A4:8_G4:4_C5:1_end")
+  tab = open_tune("4/4 (C) C4:8 D4:8 E4:4 G4:8 A4:8 G4:4 C5:1")
   datelines = ["while the envelope was dry", "at level 1", "at level 2", "at level 3"]
   for stamp in ["Stamp 2, D4", "Stamp 3, E4", "Stamp 4, G4", "Stamp 5, A4", "Stamp 6, G4"] {
     tab.type("Water level", "4")

@@ -17,9 +17,10 @@ pub fn open_own_tune() -> BrowserTab {
   tab
 }
 
-pub fn open_tune(notation: Str) -> BrowserTab {
-  open_tab("/#{notation.replace(" ", "_").replace("#", "~")}_end")
-}
+// This doesn't use the page's own packing, since links that were sent long ago have to open.
+pub fn link_to(notation: Str) -> Text { "/#{notation.replace(" ", "_").replace("#", "~")}_end" }
+
+pub fn open_tune(notation: Str) -> BrowserTab { open_tab(link_to(notation)) }
 
 pub fn click_each(tab: BrowserTab, labels: [Str]) {
   for label in labels { tab.click(label) }

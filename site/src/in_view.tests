@@ -1,6 +1,6 @@
 // What's being written or played can be seen, with no scrolling by hand.
 import test_tabs { BrowserTab, css, open_tab, wait }
-import ./helpers { SilentSpeaker, click_each, open_own_tune, open_tune }
+import ./helpers { SilentSpeaker, click_each, link_to, open_own_tune, open_tune }
 import ./sound/speaker { Speaker }
 
 with test_tabs, Speaker = SilentSpeaker {}
@@ -35,7 +35,7 @@ fn open_editor(tab: BrowserTab, how: Opening) {
     }
     :empty_link => {
       tab.click("Backbone, 3 stamps")
-      tab.visit("/#4/4_key=C_end")
+      tab.visit(link_to("4/4 key=C"))
     }
     :reload => {
       tab.type("Envelope", "Your own tune")

@@ -43,7 +43,7 @@ test "on a phone, the envelope follows the writing" {
 }
 
 test "a long floating stamp's outline tilts with it, and stays close all round" {
-  tab = open_tab("/#4/4_(C)_E4:1_D4:1_C4:1_end")
+  tab = open_tune("4/4 (C) E4:1 D4:1 C4:1")
   click_each(tab, ["Stamp 2, D4", "Raise the water"])
   outer = tab.bounding_box(css(".floating .ring"))
   inner = tab.bounding_box(css(".floating .paper"))

@@ -1,5 +1,7 @@
 import test_tabs { css, open_blank_tab, open_tab }
-import ./helpers { SilentSpeaker, click_each, open_own_tune, stuck }
+import ./helpers {
+  SilentSpeaker, click_each, link_to, open_own_tune, open_tune, send_to_friend, stuck,
+}
 import ./sound/speaker { Speaker }
 import ./state/copier { Copier }
 
@@ -7,10 +9,9 @@ with test_tabs, Speaker = SilentSpeaker {}
 
 test "a link carries the tune, its chords and its glue to someone else" {
   tab = open_tab("/")
-  click_each(tab, ["Stamp 6, G♯4", "Glue it down", "Copy a link"])
+  click_each(tab, ["Stamp 6, G♯4", "Glue it down"])
+  friend = send_to_friend(tab)
   expect tab.is_visible("The link is copied, with your glue in it.")
-  link = tab.copied() else ""
-  friend = open_tab("/#{link.cut('#').1 else ""}", browser: "friend")
   expect stuck(friend) == stuck(tab) and friend.is_visible("Stamp 6, G♯4, glued")
   expect friend.texts(css(".postmark b")) == ["C", "F", "C", "Dm", "C", "G7", "C"]
 }
@@ -31,7 +32,7 @@ test "a link that the browser wouldn't copy isn't said to be copied"
 }
 
 test "changes to a tune from a link survive a reload" {
-  tab = open_tab("/#4/4_C4:4_D4:4_end")
+  tab = open_tune("4/4 C4:4 D4:4")
   click_each(tab, ["Edit the tune", "E4"])
   tab.reload()
   expect stuck(tab) == "C1 D1 E1"
@@ -40,30 +41,30 @@ test "changes to a tune from a link survive a reload" {
 test "a link never replaces the tune that was open" {
   tab = open_own_tune()
   click_each(tab, ["C4", "D4"])
-  tab.visit("/#4/4_G4:2_end")
+  tab.visit(link_to("4/4 G4:2"))
   expect stuck(tab) == "G2" and not tab.is_visible("The tune in this link can't be read.")
   tab.type("Envelope", "Your own tune")
   expect stuck(tab) == "C1 D1"
 }
 
 test "a second link can be undone" {
-  tab = open_tab("/#4/4_C4:4_end")
-  tab.visit("/#4/4_G4:2_end")
+  tab = open_tune("4/4 C4:4")
+  tab.visit(link_to("4/4 G4:2"))
   expect stuck(tab) == "G2"
   click_each(tab, ["Edit the tune", "Undo"])
   expect stuck(tab) == "C1"
 }
 
 test "a link that's damaged or cut short is refused" {
-  tab = open_tab(each("/#4/4_C4:4_H4:4_end", "/#4/4_C4:4_D4:4"))
+  tab = open_tab(each(link_to("4/4 C4:4 H4:4"), link_to("4/4 C4:4 D4:4").replace("_end", "")))
   expect tab.is_visible("The tune in this link can't be read.")
   expect tab.count(css(".stamp")) == 26
 }
 
 test "following a link again doesn't take off the glue that has been added since" {
-  tab = open_tab("/#4/4_C4:4_D4:4_E4:2_end")
+  tab = open_tune("4/4 C4:4 D4:4 E4:2")
   click_each(tab, ["Stamp 2, D4", "Glue it down"])
-  open_tab("/#4/4_C4:4_D4:4_E4:2_end").close()
+  open_tune("4/4 C4:4 D4:4 E4:2").close()
   tab.reload()
   expect tab.texts(css(".glued b")) == ["D"]
 }
@@ -76,8 +77,8 @@ test "no link costs someone any kind of work, unless they agree" {
     "Edit the tune; Longer",
     "Edit the tune; Add a chord at bar 1, beat 1; Root A; Done",
   )
-  link = each("/#4/4_C4:4_D4:4_end", "/#3/4_tempo=60_G4:2_end", "/#4/4_end")
-  tab = open_tab("/#4/4_C4:4_D4:4_end")
+  link = link_to(each("4/4 C4:4 D4:4", "3/4 tempo=60 G4:2", "4/4"))
+  tab = open_tune("4/4 C4:4 D4:4")
   click_each(tab, work.split_text("; ").list())
   saved = tab.stored(:local, "tunes")
   reader = if each("this tab", "a new tab") == "this tab" { tab } else { open_blank_tab() }
@@ -88,9 +89,9 @@ test "no link costs someone any kind of work, unless they agree" {
 }
 
 test "a link waits for an answer, even through a reload, and then opens" {
-  tab = open_tab("/#4/4_C4:4_end")
+  tab = open_tune("4/4 C4:4")
   click_each(tab, ["Edit the tune", "D4"])
-  tab.visit("/#4/4_G4:2_end")
+  tab.visit(link_to("4/4 G4:2"))
   tab.reload()
   expect stuck(tab) == "C1 D1"
   tab.click("Replace it")
@@ -100,7 +101,7 @@ test "a link waits for an answer, even through a reload, and then opens" {
 test "a link asks first if there's no record of what the last one held" {
   tab = open_blank_tab()
   tab.store(:local, "tunes", `{"by_name":{"received":"4/4 C4:4!"}}`)
-  tab.visit("/#4/4_G4:2_end")
+  tab.visit(link_to("4/4 G4:2"))
   tab.click("Keep mine")
   expect stuck(tab) == "C1"
 }

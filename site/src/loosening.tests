@@ -1,5 +1,5 @@
 import test_tabs { BrowserTab, css, open_blank_tab, open_tab }
-import ./helpers { SilentSpeaker, click_each, open_tune, send_to_friend, stuck }
+import ./helpers { SilentSpeaker, click_each, link_to, open_tune, send_to_friend, stuck }
 import ./sound/speaker { Speaker }
 
 with test_tabs, Speaker = SilentSpeaker {}
@@ -129,7 +129,7 @@ test "loosening survives a reload and a link, and is worth a question before it'
 test "a link asks before it replaces a tune whose only change is a loosened note" {
   tab = open_tune("4/4 C4:2 E4:2")
   loosen(tab, "Stamp 2, E4")
-  tab.visit("/#4/4_G4:2_end")
+  tab.visit(link_to("4/4 G4:2"))
   tab.click("Keep mine")
   expect tab.is_visible("Stamp 2, E4, loosened")
 }

@@ -1,11 +1,11 @@
-import test_tabs { css, open_tab }
-import ./helpers { SilentSpeaker, click_each, stuck }
+import test_tabs { css }
+import ./helpers { SilentSpeaker, click_each, open_tune, stuck }
 import ./sound/speaker { Speaker }
 
 with test_tabs, Speaker = SilentSpeaker {}
 
 test "a closing note that comes early is its bar's main note, and is drawn where it was written" {
-  tab = open_tab("/#4/4_(G7)_D4:4_F4:4_B3:4._(C+2)_C4:1_r:8_end")
+  tab = open_tune("4/4 (G7) D4:4 F4:4 B3:4. (C+2) C4:1 r:8")
   tab.click("Stamp 4, C4")
   expect tab.texts(css("#verdict h2")) == ["Main note C4 in bar 2"]
   expect tab.texts(css("#verdict p")) == [
@@ -23,7 +23,7 @@ test "a closing note that comes early is its bar's main note, and is drawn where
 }
 
 test "a pushed note's place is taken by the note that now sounds on its downbeat" {
-  tab = open_tab("/#4/4_(C)_C4:4_E4:4_G4:4._(F+2)_A4:2._r:8_C5:4_(C)_E4:1_end")
+  tab = open_tune("4/4 (C) C4:4 E4:4 G4:4. (F+2) A4:2. r:8 C5:4 (C) E4:1")
   click_each(tab, ["Stamp 6, C5", "Glue it down"])
   tab.type("Water level", "4")
   tab.click("Stamp 4, A4, floating")

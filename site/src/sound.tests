@@ -1,5 +1,5 @@
 import test_tabs { css, open_tab, wait }
-import ./helpers { SilentSpeaker, click_each, open_own_tune }
+import ./helpers { SilentSpeaker, click_each, open_own_tune, open_tune }
 import ./sound/score { Part, Tone, Voice }
 import ./sound/speaker { Speaker }
 
@@ -99,7 +99,7 @@ test "notes and chords sound as they're written, unless the tune is playing" {
 }
 
 test "a chord that has washed out isn't played" {
-  tab = open_tab("/#4/4_tempo=120_(C)_C4:4_(G)_D4:4_(Am)_E4:2_end")
+  tab = open_tune("4/4 tempo=120 (C) C4:4 (G) D4:4 (Am) E4:2")
   tab.click("Raise the water")
   tab.click("Play")
   listen(1500ms)
@@ -136,7 +136,7 @@ test "whatever is changed in the middle of a note, just the lit stamp and its ch
     ("120", "1", "Envelope", "Your own tune"),
     ("120", "1", "Play the chords", ""),
   )
-  tab = open_tab("/#4/4_tempo={tempo}_(C)_C4:2_(G)_D4:2_(Am)_E4:1_end")
+  tab = open_tune("4/4 tempo={tempo} (C) C4:2 (G) D4:2 (Am) E4:1")
   tab.type("Envelope", "Your own tune")
   click_each(tab, ["half note", "A4", "Add a chord at bar 1, beat 1", "Root F", "Done"])
   tab.type("Envelope", "From a link")
@@ -185,7 +185,7 @@ StallingSpeaker is Speaker {
 
 test "after a stall, the tune goes on from where it was, and in time"
     with Speaker = StallingSpeaker {} {
-  tab = open_tab("/#4/4_tempo=120_C4:8_D4:8_E4:8_F4:8_G4:8_A4:8_end")
+  tab = open_tune("4/4 tempo=120 C4:8 D4:8 E4:8 F4:8 G4:8 A4:8")
   tab.click("Play")
   listen(1200ms)
 
@@ -195,7 +195,7 @@ test "after a stall, the tune goes on from where it was, and in time"
 }
 
 test "a pushed note is heard ahead of its chord, even in the skeleton" {
-  tab = open_tab("/#4/4_tempo=120_(G7)_D4:4_F4:4_B3:4._(C+2)_C4:1_r:8_end")
+  tab = open_tune("4/4 tempo=120 (G7) D4:4 F4:4 B3:4. (C+2) C4:1 r:8")
   tab.type("Water level", "3")
   tab.click("Play")
   listen(2500ms)

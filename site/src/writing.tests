@@ -1,5 +1,5 @@
 import test_tabs { css, open_tab, wait }
-import ./helpers { SilentSpeaker, click_each, open_own_tune, stuck }
+import ./helpers { SilentSpeaker, click_each, link_to, open_own_tune, open_tune, stuck }
 import ./sound/speaker { Speaker }
 
 with test_tabs, Speaker = SilentSpeaker {}
@@ -111,14 +111,14 @@ test "undoing Restore brings back the tempo too" {
 
 test "Undo puts back all that a step changed, and Redo all that Undo did" {
   set_time_limit(120s)
-  tab = open_tab("/#4/4_tempo=70_(C)_C4:4_D4:4!_end")
+  tab = open_tune("4/4 tempo=70 (C) C4:4 D4:4!")
   step = each(
     "G4",
     "Longer",
     "Remove",
     "Clear; Clear it",
     "Restore the original; Restore it",
-    "/#3/4_tempo=50_G4:2_end",
+    link_to("3/4 tempo=50 G4:2"),
   )
   if step.starts_with("Restore") {
     tab.store(:local, "tunes", `{"by_name":{"greensleeves":"4/4 tempo=70 C4:4"},"unread":[]}`)
