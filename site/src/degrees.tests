@@ -1,5 +1,7 @@
 import test_tabs { css, open_tab }
-import ./helpers { SilentSpeaker, analysis, click_each, link_to, open_tune, send_to_friend, stuck }
+import ./helpers {
+  SilentSpeaker, analysis, click_each, link_to, open_tune, send_to_friend, store_tune, stuck,
+}
 import ./sound/speaker { Speaker }
 
 with test_tabs, Speaker = SilentSpeaker {}
@@ -29,8 +31,7 @@ test "a link's odd key is shown in the editor, and one Undo brings it back" {
 
 test "a tune that was saved before there were keys opens whole, with its glue and no key" {
   tab = open_tab("/")
-  old_save = `{"by_name":{"disguise":"3/4 tempo=80 pickup=4 G4:4 (C) C5:2! r:4"},"unread":[]}`
-  tab.store(:local, "tunes", old_save)
+  store_tune(tab, "disguise", "3/4 tempo=80 pickup=4 G4:4 (C) C5:2! r:4")
   tab.reload()
   expect stuck(tab) == "G1 C2 –1" and tab.is_visible("Stamp 2, C5, glued")
   expect tab.texts(css(".postmark")) == ["C"] and analysis(tab) == ["", ""]

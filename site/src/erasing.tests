@@ -1,5 +1,7 @@
 import test_tabs { BrowserTab, css, open_tab, wait }
-import ./helpers { SilentSpeaker, click_each, link_to, open_own_tune, open_tune, stuck }
+import ./helpers {
+  SilentSpeaker, click_each, link_to, open_own_tune, open_tune, store_tune, stored_tunes, stuck,
+}
 import ./sound/speaker { Speaker }
 
 with test_tabs, Speaker = SilentSpeaker {}
@@ -78,11 +80,11 @@ test "neither button costs someone any kind of work, or a step of Undo, unless t
     click_each(tab, work.split_text("; ").list())
   }
 
-  saved = tab.stored(:local, "tunes")
+  saved = stored_tunes(tab)
   click_each(tab, [each("Clear", "Restore the original"), "Keep mine"])
-  expect question(tab) == [] and tab.stored(:local, "tunes") == saved
+  expect question(tab) == [] and stored_tunes(tab) == saved
   tab.click("Undo")
-  expect tab.stored(:local, "tunes") != saved
+  expect stored_tunes(tab) != saved
 }
 
 test "Clear asks about a link's tune even if it's untouched, but not about an empty envelope" {
@@ -139,7 +141,7 @@ test "the question goes if a link opens another envelope, even with the same tun
 test "a Clear that needs no question doesn't erase work that this tab hasn't heard of" {
   tab = open_tab("/")
   tab.click("Edit the tune")
-  tab.store(:local, "tunes", `{"by_name":{"disguise":"4/4 C4:4 D4:4"}}`, is_heard: false)
+  store_tune(tab, "disguise", "4/4 C4:4 D4:4", is_heard: false)
   tab.click("Clear")
   tab.reload()
   expect stuck(tab) == "C1 D1"

@@ -22,6 +22,14 @@ pub fn link_to(notation: Str) -> Text { "/#{notation.replace(" ", "_").replace("
 
 pub fn open_tune(notation: Str) -> BrowserTab { open_tab(link_to(notation)) }
 
+// Saves one envelope's tune as another tab would, and leaves nothing in the others.
+pub fn store_tune(tab: BrowserTab, envelope: Str, notation: Str, is_heard: Bool = true) {
+  json = `{"by_name":{"` + envelope + `":"` + notation + `"},"unread":[]}`
+  tab.store(:local, "tunes", json, is_heard: is_heard)
+}
+
+pub fn stored_tunes(tab: BrowserTab) -> Text? { tab.stored(:local, "tunes") }
+
 pub fn click_each(tab: BrowserTab, labels: [Str]) {
   for label in labels { tab.click(label) }
 }

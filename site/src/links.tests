@@ -1,6 +1,7 @@
 import test_tabs { css, open_blank_tab, open_tab }
 import ./helpers {
-  SilentSpeaker, click_each, link_to, open_own_tune, open_tune, send_to_friend, stuck,
+  SilentSpeaker, click_each, link_to, open_own_tune, open_tune, send_to_friend, store_tune,
+  stored_tunes, stuck,
 }
 import ./sound/speaker { Speaker }
 import ./state/copier { Copier }
@@ -80,11 +81,11 @@ test "no link costs someone any kind of work, unless they agree" {
   link = link_to(each("4/4 C4:4 D4:4", "3/4 tempo=60 G4:2", "4/4"))
   tab = open_tune("4/4 C4:4 D4:4")
   click_each(tab, work.split_text("; ").list())
-  saved = tab.stored(:local, "tunes")
+  saved = stored_tunes(tab)
   reader = if each("this tab", "a new tab") == "this tab" { tab } else { open_blank_tab() }
   reader.visit(link)
   reader.click("Keep mine")
-  expect tab.stored(:local, "tunes") == saved and reader.address() == "/"
+  expect stored_tunes(tab) == saved and reader.address() == "/"
   expect not reader.is_visible("Keep mine")
 }
 
@@ -100,7 +101,7 @@ test "a link waits for an answer, even through a reload, and then opens" {
 
 test "a link asks first if there's no record of what the last one held" {
   tab = open_blank_tab()
-  tab.store(:local, "tunes", `{"by_name":{"received":"4/4 C4:4!"}}`)
+  store_tune(tab, "received", "4/4 C4:4!")
   tab.visit(link_to("4/4 G4:2"))
   tab.click("Keep mine")
   expect stuck(tab) == "C1"

@@ -1,5 +1,7 @@
 import test_tabs { BrowserTab, css, open_blank_tab, open_tab }
-import ./helpers { SilentSpeaker, click_each, link_to, open_tune, send_to_friend, stuck }
+import ./helpers {
+  SilentSpeaker, click_each, link_to, open_tune, send_to_friend, store_tune, stuck,
+}
 import ./sound/speaker { Speaker }
 
 with test_tabs, Speaker = SilentSpeaker {}
@@ -142,8 +144,7 @@ test "loosening moves with its note" {
 
 test "a tune that was saved before there was loosening opens whole, with nothing loosened" {
   tab = open_blank_tab()
-  saved = "4/4 tempo=96 key=G (G) G4:2! B4:2 (D) A4:1; (G) G4:1"
-  tab.store(:local, "tunes", `{"by_name":{"disguise":"` + saved + `"},"unread":[]}`)
+  store_tune(tab, "disguise", "4/4 tempo=96 key=G (G) G4:2! B4:2 (D) A4:1; (G) G4:1")
   tab.visit("/")
   expect stuck(tab) == "G2 B2 A4 G4" and tab.count(css(".loosened")) == 0
   expect tab.texts(css(".glued b")) == ["G"] and tab.texts(css(".spelling b")) == ["1 2 | 1"]

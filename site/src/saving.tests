@@ -1,5 +1,5 @@
-import test_tabs { css, open_tab, wait }
-import ./helpers { SilentSpeaker, click_each, open_own_tune, stuck }
+import test_tabs { css, open_blank_tab, open_tab, wait }
+import ./helpers { SilentSpeaker, click_each, open_own_tune, store_tune, stored_tunes, stuck }
 import ./sound/speaker { Speaker }
 
 with test_tabs, Speaker = SilentSpeaker {}
@@ -71,17 +71,22 @@ test "a change to another envelope, in another tab, doesn't drain the water" {
 
 test "a saved tune that can't be read gives way to the original" {
   tab = open_tab("/")
-  tab.store(:local, "tunes", `{"by_name":{"disguise":"4/4 C4:4"}}`)
+  store_tune(tab, "disguise", "4/4 C4:4")
   tab.reload()
   expect tab.count(css(".stamp")) == 1
-  tab.store(:local, "tunes", each(`{"by_name":{"disguise":"nonsense"}}`, "["))
+  if each("the tune", "all that's stored") == "the tune" {
+    store_tune(tab, "disguise", "nonsense")
+  } else {
+    tab.store(:local, "tunes", "[")
+  }
+
   tab.reload()
   expect tab.count(css(".stamp")) == 26
 }
 
 test "a tab that slept through another's writing doesn't save its old tune over it" {
   tab = open_tab("/")
-  tab.store(:local, "tunes", `{"by_name":{"disguise":"4/4 C4:4 D4:4"}}`, is_heard: false)
+  store_tune(tab, "disguise", "4/4 C4:4 D4:4", is_heard: false)
   tab.type("Tempo", "70")
   expect tab.is_visible("This tune was changed in another tab, so try that again.")
   tab.reload()
@@ -90,10 +95,10 @@ test "a tab that slept through another's writing doesn't save its old tune over 
 
 test "a tune that a later version saved isn't erased by a change of tempo" {
   tab = open_tab("/")
-  tab.store(:local, "tunes", `{"by_name":{"disguise":"5/4 C4:4 D4:1"}}`)
+  store_tune(tab, "disguise", "5/4 C4:4 D4:1")
   tab.reload()
   tab.type("Tempo", "70")
-  expect tab.stored(:local, "tunes")?.contains("5/4 C4:4 D4:1") == true
+  expect stored_tunes(tab)?.contains("5/4 C4:4 D4:1") == true
 }
 
 test "no way of changing a tune erases one that this tab hasn't shown" {
@@ -103,9 +108,9 @@ test "no way of changing a tune erases one that this tab hasn't shown" {
     each("G4", "Remove", "Clear; Clear it", "Undo", "Redo", "Soak it; Stamp 1, E4; Glue it down")
   tab = open_own_tune()
   click_each(tab, ["E4", "F4", "Undo"])
-  tab.store(:local, "tunes", `{"by_name":{"own":"` + unseen + `"}}`, is_heard: false)
+  store_tune(tab, "own", unseen, is_heard: false)
   click_each(tab, change.split_text("; ").list())
-  expect tab.stored(:local, "tunes")?.contains(unseen) == true
+  expect stored_tunes(tab)?.contains(unseen) == true
 
   // What's on the screen is what has been saved.
   shown = stuck(tab)
@@ -137,4 +142,14 @@ test "Clear can still be undone after another tab does anything but change this 
   click_each(first, ["Undo", "Undo"])
   expect first.count(css(".stamp")) == 26
   expect first.value("Tempo") == if control == "Tempo" { "70" } else { "104" }
+}
+
+test "a save from before unreadable tunes were kept aside still opens, and can be changed" {
+  tab = open_blank_tab()
+  tab.store(:local, "tunes", `{"by_name":{"disguise":"4/4 C4:4 D4:4!"}}`)
+  tab.visit("/")
+  expect stuck(tab) == "C1 D1" and tab.is_visible("Stamp 2, D4, glued")
+  click_each(tab, ["Edit the tune", "E4"])
+  tab.reload()
+  expect stuck(tab) == "C1 D1 E1"
 }

@@ -1,6 +1,6 @@
 // The postmarks and the empty circles that take chords in the editor.
 import test_tabs { BrowserTab, css }
-import ./helpers { SilentSpeaker, open_tune }
+import ./helpers { SilentSpeaker, open_tune, stored_tunes }
 import ./music/editing { pickups_for }
 import ./music/rhythm { Meter }
 import ./sound/speaker { Speaker }
@@ -25,7 +25,7 @@ test "a chord and the empty circle a sixteenth after it can each be clicked" {
   click_middle(tab, "Add a chord at bar 2, beat 1")
   tab.click("Root A")
   expect tab.texts(css(".postmark")) == ["C", "F", "A", "C"]
-  expect tab.stored(:local, "tunes")?.contains("(C) C4:1 (F) (A+1) D4:1 (C) C4:1") == true
+  expect stored_tunes(tab)?.contains("(C) C4:1 (F) (A+1) D4:1 (C) C4:1") == true
 }
 
 // How many of the slots have another of the envelope's buttons over or under their middle.

@@ -1,5 +1,7 @@
 import test_tabs { css, open_tab, wait }
-import ./helpers { SilentSpeaker, click_each, link_to, open_own_tune, open_tune, stuck }
+import ./helpers {
+  SilentSpeaker, click_each, link_to, open_own_tune, open_tune, store_tune, stored_tunes, stuck,
+}
 import ./sound/speaker { Speaker }
 
 with test_tabs, Speaker = SilentSpeaker {}
@@ -69,7 +71,7 @@ test "Undo never brings in another envelope's tune" {
 
 test "a full envelope says so" {
   tab = open_tab("/")
-  tab.store(:local, "tunes", `{"by_name":{"disguise":"4/4` + " C4:8".repeat(199) + `"}}`)
+  store_tune(tab, "disguise", "4/4" + " C4:8".repeat(199))
   click_each(tab, ["Edit the tune", "D4", "E4"])
   expect tab.count(css(".stamp")) == 200
   expect tab.is_visible("An envelope holds 200 stamps at most.")
@@ -121,11 +123,11 @@ test "Undo puts back all that a step changed, and Redo all that Undo did" {
     link_to("3/4 tempo=50 G4:2"),
   )
   if step.starts_with("Restore") {
-    tab.store(:local, "tunes", `{"by_name":{"greensleeves":"4/4 tempo=70 C4:4"},"unread":[]}`)
+    store_tune(tab, "greensleeves", "4/4 tempo=70 C4:4")
     tab.type("Envelope", "Greensleeves")
   }
 
-  before = tab.stored(:local, "tunes")
+  before = stored_tunes(tab)
   if step.starts_with("/#") {
     tab.visit(step)
     tab.click("Edit the tune")
@@ -134,9 +136,9 @@ test "Undo puts back all that a step changed, and Redo all that Undo did" {
     click_each(tab, step.split_text("; ").list())
   }
 
-  after = tab.stored(:local, "tunes")
+  after = stored_tunes(tab)
   tab.click("Undo")
-  expect after != before and tab.stored(:local, "tunes") == before
+  expect after != before and stored_tunes(tab) == before
   tab.click("Redo")
-  expect tab.stored(:local, "tunes") == after
+  expect stored_tunes(tab) == after
 }
