@@ -13,7 +13,8 @@ test "the first rise lifts the passing notes, and their neighbors cover for them
 
 test "the last rise but one leaves the skeleton, and draining brings everything back" {
   tab = open_tab("/")
-  while not tab.is_disabled("Raise the water") { tab.click("Raise the water") }
+  for _ in 0..6 { tab.click("Raise the water") }
+  expect tab.is_disabled("Raise the water")
   tab.click("Lower the water")
   expect tab.texts(css(".stamp:not(.floating) b")) == ["C", "G", "A", "G", "F", "E", "D", "C"]
   expect tab.texts(css(".gauge p > *")) == ["Skeleton", "8 of 26 stuck"]
@@ -36,6 +37,7 @@ test "stamps, bar lines and postmarks are placed by time and pitch" {
 test "the rack draws every level, and a row sets the water" {
   tab = open_tab("/")
   expect tab.texts(css(".rack small")) == ["26", "21", "20", "18", "14", "8", "3"]
+  expect tab.is_visible("Backbone, 3 stamps")
   tab.click("Level 3, 18 stamps")
   expect tab.count(css(".floating")) == 8
   expect tab.has_text(css("#verdict"), "This rise lifted 2 appoggiaturas.")

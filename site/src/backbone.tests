@@ -1,5 +1,5 @@
 import test_tabs { BrowserTab, css, open_tab }
-import ./helpers { SilentSpeaker, cadences, click_each, open_tune, send_to_friend, stuck }
+import ./helpers { SilentSpeaker, cadences, click_each, open_tune, send_to_friend, soak_to, stuck }
 import ./sound/speaker { Speaker }
 
 with test_tabs, Speaker = SilentSpeaker {}
@@ -8,8 +8,6 @@ const happy_birthday = """
   3/4 pickup=4 key=C G4:8. G4:16 (C) A4:4 G4:4 C5:4 (G7) B4:2 G4:8. G4:16 A4:4 G4:4 D5:4 (C) C5:2
   G4:8. G4:16 G5:4 E5:4 C5:4 (F) B4:4 A4:4 F5:8. F5:16 (C) E5:4 C5:4 (G7) D5:4 (C) C5:2
   """
-
-fn flood(tab: BrowserTab) { tab.click(css(".rack button:last-of-type")) }
 
 fn spelling(tab: BrowserTab) -> Text { tab.texts(css(".spelling > *")).join(" ") }
 
@@ -23,7 +21,7 @@ test "Happy Birthday has the same backbone once it's marked, reloaded and sent" 
   for moment in ["marked", "reloaded", "sent"] {
     if moment == "reloaded" { tab.reload() }
     if moment == "sent" { tab = send_to_friend(tab) }
-    flood(tab)
+    soak_to(tab, "Backbone")
     expect cadences(tab) == ["Half", "Perfect authentic", "Perfect authentic"]
     expect tab.texts(css("[aria-label='Phrase 3, to stamp 19']")) == [""]
     expect stuck(tab) == "G4 B3 D3 C3 G3 A3 E2 D1 C2" and tab.is_visible("Stamp 4, G4")
@@ -34,7 +32,7 @@ test "Happy Birthday has the same backbone once it's marked, reloaded and sent" 
 test "the backbone follows the skeleton, and its verdicts are the skeleton's" {
   tab = open_tune("4/4 key=C (C) E4:1 (F) A4:1 (G7) B4:1 G4:2 F4:4 D4:4 (C) E4:2 C4:2")
   expect tab.texts(css(".rack button span")) == ["Dry", "Level 1", "Skeleton", "Backbone"]
-  flood(tab)
+  soak_to(tab, "Backbone")
   expect tab.texts(css(".gauge p > *")) == ["Backbone", "3 of 8 stuck"]
   expect stuck(tab) == "E8 D8 C4" and tab.texts(css(".washed b")) == ["F"]
   expect tab.is_visible("Only the backbone is left")
@@ -67,7 +65,7 @@ test "a cadence survives writing its chords again, however they're spelled" {
   )
   tab = open_tune("4/4 {tune}")
   expect cadences(tab) == [cadence]
-  flood(tab)
+  soak_to(tab, "Backbone")
   expect stuck(tab) == stamps and spelling(tab) == "The backbone in {degrees}"
   expect tab.texts(css(".postmark:not(.washed) .numeral")).join(" ") == numerals
   tab.click("Stamp 2, {approach}")
@@ -86,7 +84,7 @@ test "with no backbone the skeleton is spelled, and with no key or no note nothi
 test "on a phone, the backbone's spelling fits, and a very long stamp shows its name" {
   tab = open_tune("4/4 key=C E4:1 G4:1 E4:1 G4:1" + " F#4:4;".repeat(20))
   tab.resize(360, 740)
-  flood(tab)
+  soak_to(tab, "Backbone")
   expect not tab.overflows_horizontally(css("html, .spelling"))
   name = tab.bounding_box(css("#stamp-0 b"))
   expect tab.bounding_box("Stamp 1, E4").width > 900.0 and 0.0 < name.x < 344.0 - name.width
@@ -100,7 +98,7 @@ test "each sample soaks down to its backbone" {
   )
   tab = open_tab("/")
   tab.type("Envelope", title)
-  flood(tab)
+  soak_to(tab, "Backbone")
   expect stuck(tab) == stamps and spelling(tab) == "The backbone in {degrees}"
   expect tab.texts(css(".postmark:not(.washed) .numeral")).join(" ") == numerals
 }
@@ -108,7 +106,7 @@ test "each sample soaks down to its backbone" {
 test "glue fills in the Minuet's descent, and the water stays at the backbone" {
   tab = open_tab("/")
   tab.type("Envelope", "Minuet in G")
-  flood(tab)
+  soak_to(tab, "Backbone")
   for stamp in ["Stamp 17, C5", "Stamp 22, B4"] {
     click_each(tab, ["{stamp}, floating", "Glue it down"])
   }

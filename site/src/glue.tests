@@ -1,5 +1,5 @@
 import test_tabs { css, open_tab }
-import ./helpers { open_tune }
+import ./helpers { open_tune, soak_to }
 
 with test_tabs
 
@@ -33,8 +33,7 @@ test "a glued note stands for its bar in the skeleton" {
   tab = open_tab("/")
   tab.click("Stamp 3, E4")
   tab.click("Glue it down")
-  while not tab.is_disabled("Raise the water") { tab.click("Raise the water") }
-  tab.click("Lower the water")
+  soak_to(tab, "Skeleton")
   expect tab.texts(css(".stamp:not(.floating) b")) == ["E", "G", "A", "G", "F", "E", "D", "C"]
 }
 

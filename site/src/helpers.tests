@@ -34,6 +34,9 @@ pub fn click_each(tab: BrowserTab, labels: [Str]) {
   for label in labels { tab.click(label) }
 }
 
+// Sets the water by a level's name under "Every level", such as "Skeleton" or "Backbone".
+pub fn soak_to(tab: BrowserTab, level: Str) { tab.click(css(".rack button span", text: level)) }
+
 // Copies a link, and opens it in another browser.
 pub fn send_to_friend(tab: BrowserTab) -> BrowserTab {
   tab.click("Copy a link")

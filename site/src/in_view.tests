@@ -1,6 +1,6 @@
 // What's being written or played can be seen, with no scrolling by hand.
 import test_tabs { BrowserTab, css, open_tab, wait }
-import ./helpers { SilentSpeaker, click_each, link_to, open_own_tune, open_tune }
+import ./helpers { SilentSpeaker, click_each, link_to, open_own_tune, open_tune, soak_to }
 import ./sound/speaker { Speaker }
 
 with test_tabs, Speaker = SilentSpeaker {}
@@ -27,14 +27,17 @@ fn open_editor(tab: BrowserTab, how: Opening) {
   match how {
     :own_tune => tab.type("Envelope", "Your own tune")
     :sample => tab.click("Edit the tune")
-    :soaked_sample => click_each(tab, ["Backbone, 3 stamps", "Edit the tune"])
+    :soaked_sample => {
+      soak_to(tab, "Backbone")
+      tab.click("Edit the tune")
+    }
     :another_envelope => {
       tab.click("Edit the tune")
       tab.scroll_by(css(".basin"), 0.0, -1000.0)
       tab.type("Envelope", "Your own tune")
     }
     :empty_link => {
-      tab.click("Backbone, 3 stamps")
+      soak_to(tab, "Backbone")
       tab.visit(link_to("4/4 key=C"))
     }
     :reload => {

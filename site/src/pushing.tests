@@ -1,5 +1,5 @@
 import test_tabs { css }
-import ./helpers { SilentSpeaker, click_each, open_tune, stuck }
+import ./helpers { SilentSpeaker, click_each, open_tune, soak_to, stuck }
 import ./sound/speaker { Speaker }
 
 with test_tabs, Speaker = SilentSpeaker {}
@@ -15,7 +15,7 @@ test "a closing note that comes early is its bar's main note, and is drawn where
   expect tab.texts(css("#verdict dt"))
     == ["Lasts a whole note", "On the downbeat", "In the C chord", "Ends the tune", "Grip"]
   expect tab.texts(css("#verdict dd")) == ["+4", "+5", "+8", "+4", "21"]
-  tab.type("Water level", "3")
+  soak_to(tab, "Skeleton")
   expect stuck(tab) == "D3½ C4½" and tab.is_disabled("Raise the water")
   expect tab.texts(css(".postmark:not(.washed)")) == ["G7", "C"]
   style = tab.attribute("Stamp 4, C4", "style") else ""

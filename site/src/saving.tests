@@ -1,5 +1,7 @@
 import test_tabs { css, open_blank_tab, open_tab, wait }
-import ./helpers { SilentSpeaker, click_each, open_own_tune, store_tune, stored_tunes, stuck }
+import ./helpers {
+  SilentSpeaker, click_each, open_own_tune, soak_to, store_tune, stored_tunes, stuck,
+}
 import ./sound/speaker { Speaker }
 
 with test_tabs, Speaker = SilentSpeaker {}
@@ -12,10 +14,11 @@ test "each sample's skeleton is what the page says it is" {
     ("Variation I, K. 265", "C G A G F E D C", "That's Mozart's theme, recovered."),
   )
   tab = open_tab("/")
-  tab.type("Water level", "5")
+  soak_to(tab, "Skeleton")
   tab.type("Envelope", title)
   expect tab.value("Water level") == "0" and not tab.is_visible(finding)
-  tab.click(css(".rack button:nth-last-of-type(2)"))
+  expect tab.texts(css(".rack button span")).last() == "Backbone"
+  soak_to(tab, "Skeleton")
   expect tab.texts(css(".stamp:not(.floating) b")).join(" ") == skeleton
   expect tab.is_visible(finding)
 }

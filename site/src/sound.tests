@@ -1,5 +1,5 @@
 import test_tabs { css, open_tab, wait }
-import ./helpers { SilentSpeaker, click_each, open_own_tune, open_tune }
+import ./helpers { SilentSpeaker, click_each, open_own_tune, open_tune, soak_to }
 import ./sound/score { Part, Tone, Voice }
 import ./sound/speaker { Speaker }
 
@@ -36,7 +36,7 @@ test "the tune plays in time, and loops" {
 test "the skeleton takes just as long to come round" {
   tab = open_tab("/")
   tab.type("Tempo", "120")
-  tab.type("Water level", "5")
+  soak_to(tab, "Skeleton")
   tab.click("Play")
   listen(8100ms)
   expect heard(:melody)[7..] == ["60 at 7.00 for 1.00", "60 at 8.00 for 1.00"]
@@ -48,7 +48,7 @@ test "raising the water in the middle of a note leaves no hole, and keeps the be
   tab.type("Tempo", "60")
   tab.click("Play")
   listen(600ms)
-  tab.type("Water level", "5")
+  soak_to(tab, "Skeleton")
   listen(1500ms)
   expect heard(:melody)[2..] == ["60 at 0.75 for 1.25", "67 at 2.00 for 2.00"]
 
@@ -196,7 +196,7 @@ test "after a stall, the tune goes on from where it was, and in time"
 
 test "a pushed note is heard ahead of its chord, even in the skeleton" {
   tab = open_tune("4/4 tempo=120 (G7) D4:4 F4:4 B3:4. (C+2) C4:1 r:8")
-  tab.type("Water level", "3")
+  soak_to(tab, "Skeleton")
   tab.click("Play")
   listen(2500ms)
   expect heard(:melody) == ["62 at 0.00 for 1.75", "60 at 1.75 for 2.25"]

@@ -1,5 +1,5 @@
 import test_tabs { BrowserTab, css }
-import ./helpers { SilentSpeaker, analysis, cadences, open_tune, stuck }
+import ./helpers { SilentSpeaker, analysis, cadences, open_tune, soak_to, stuck }
 import ./sound/speaker { Speaker }
 
 with test_tabs, Speaker = SilentSpeaker {}
@@ -22,7 +22,7 @@ test "in D minor, G to the sixth degree is a third, however that's spelled" {
 
 test "with no key, G to A♯ is a step" {
   tab = open_tune("4/4 (Dm) F4:1 (A7) G4:2 A4:2 (Bb) A#4:1")
-  tab.click(css(".rack button:last-of-type"))
+  soak_to(tab, "Skeleton")
   expect stuck(tab) == "F4 G4 A♯4"
 }
 

@@ -1,6 +1,7 @@
 import test_tabs { css, open_tab, wait }
 import ./helpers {
-  SilentSpeaker, click_each, link_to, open_own_tune, open_tune, store_tune, stored_tunes, stuck,
+  SilentSpeaker, click_each, link_to, open_own_tune, open_tune, soak_to, store_tune, stored_tunes,
+  stuck,
 }
 import ./sound/speaker { Speaker }
 
@@ -37,7 +38,7 @@ test "the meter and the pickup change the verdict" {
 
 test "Clear stops the music, and can be undone and redone" {
   tab = open_tab("/")
-  tab.type("Water level", "5")
+  soak_to(tab, "Skeleton")
   click_each(tab, ["Play", "Stamp 26, C4", "Edit the tune"])
   expect tab.count(css(".floating")) == 0
   tab.click("Clear")
