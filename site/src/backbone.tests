@@ -81,15 +81,6 @@ test "with no backbone the skeleton is spelled, and with no key or no note nothi
   expect spelling(open_tune("4/4 {notes}")) == expected
 }
 
-test "on a phone, the backbone's spelling fits, and a very long stamp shows its name" {
-  tab = open_tune("4/4 key=C E4:1 G4:1 E4:1 G4:1" + " F#4:4;".repeat(20))
-  tab.resize(360, 740)
-  soak_to(tab, "Backbone")
-  expect not tab.overflows_horizontally(css("html, .spelling"))
-  name = tab.bounding_box(css("#stamp-0 b"))
-  expect tab.bounding_box("Stamp 1, E4").width > 900.0 and 0.0 < name.x < 344.0 - name.width
-}
-
 test "each sample soaks down to its backbone" {
   (title, stamps, degrees, numerals) = each(
     ("Ode to Joy", "F♯14 E2 F♯12 E2 D2", "D major: 3 2 | 3 2 1", "I V I V I"),

@@ -73,6 +73,23 @@ fn is_in_basin(tab: BrowserTab, target: Str) -> Bool {
   })
 }
 
+test "on a phone, the envelope follows the writing" {
+  tab = open_own_tune()
+  tab.resize(360, 740)
+  click_each(tab, ["whole note", "C4", "D4", "E4"])
+  wait(1s)
+  expect is_in_basin(tab, "Go to the end")
+}
+
+test "on a phone, the envelope follows the music" {
+  tab = open_tab("/")
+  tab.resize(360, 740)
+  expect not is_in_basin(tab, "Stamp 10, A4")
+  tab.click("Play")
+  for _ in 0..30 { wait(100ms) }
+  expect is_in_basin(tab, "Stamp 10, A4")
+}
+
 test "in a wide window, each new stamp and the + are in the basin" {
   set_time_limit(120s)
   tab = open_own_tune()

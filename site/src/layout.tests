@@ -1,10 +1,9 @@
-import test_tabs { BrowserTab, css, open_tab, wait }
-import ./helpers { SilentSpeaker, click_each, open_own_tune, open_tune }
+// What's drawn fits its place. in_view.tests has how the page scrolls.
+import test_tabs { css, open_tab }
+import ./helpers { SilentSpeaker, click_each, open_tune, soak_to }
 import ./sound/speaker { Speaker }
 
 with test_tabs, Speaker = SilentSpeaker {}
-
-fn is_on_phone(tab: BrowserTab, label: Str) -> Bool { 0.0 <= tab.bounding_box(label).x < 360.0 }
 
 test "soaking and writing both fit a phone" {
   tab = open_tab("/")
@@ -20,26 +19,19 @@ test "a loosened stamp's verdict and buttons fit a phone, stuck or floating" {
   tab.resize(360, 740)
   for label in ["Stamp 2, G4, loosened", "Raise the water"] {
     tab.click(label)
-    expect tab.texts(css(".loosened b")) == ["G"] and is_on_phone(tab, "Press it back")
+    expect tab.texts(css(".loosened b")) == ["G"]
+    expect 0.0 <= tab.bounding_box("Press it back").x < 360.0
     expect not tab.overflows_horizontally(css("html, #verdict"))
   }
 }
 
-test "on a phone, the envelope follows the music" {
-  tab = open_tab("/")
+test "on a phone, the backbone's spelling fits, and a very long stamp shows its name" {
+  tab = open_tune("4/4 key=C E4:1 G4:1 E4:1 G4:1" + " F#4:4;".repeat(20))
   tab.resize(360, 740)
-  expect not is_on_phone(tab, "Stamp 10, A4")
-  tab.click("Play")
-  for _ in 0..30 { wait(100ms) }
-  expect is_on_phone(tab, "Stamp 10, A4")
-}
-
-test "on a phone, the envelope follows the writing" {
-  tab = open_own_tune()
-  tab.resize(360, 740)
-  click_each(tab, ["whole note", "C4", "D4", "E4"])
-  wait(1s)
-  expect is_on_phone(tab, "Go to the end")
+  soak_to(tab, "Backbone")
+  expect not tab.overflows_horizontally(css("html, .spelling"))
+  name = tab.bounding_box(css("#stamp-0 b"))
+  expect tab.bounding_box("Stamp 1, E4").width > 900.0 and 0.0 < name.x < 344.0 - name.width
 }
 
 test "a long floating stamp's outline tilts with it, and stays close all round" {
