@@ -1,7 +1,5 @@
-import test_tabs { css, open_tab }
-import ./helpers {
-  SilentSpeaker, analysis, click_each, link_to, open_tune, send_to_friend, store_tune, stuck,
-}
+import test_tabs
+import ./helpers { SilentSpeaker, analysis, open_tune, send_to_friend, stuck }
 import ./sound/speaker { Speaker }
 
 with test_tabs, Speaker = SilentSpeaker {}
@@ -29,23 +27,11 @@ test "a link's odd key is shown in the editor, and one Undo brings it back" {
   expect analysis(tab) == ["2", "V"] and tab.value("Key") == "C♭ major"
 }
 
-test "a tune that was saved before there were keys opens whole, with its glue and no key" {
-  tab = open_tab("/")
-  store_tune(tab, "disguise", "3/4 tempo=80 pickup=4 G4:4 (C) C5:2! r:4")
-  tab.reload()
-  expect stuck(tab) == "G1 C2 –1" and tab.is_visible("Stamp 2, C5, glued")
-  expect tab.texts(css(".postmark")) == ["C"] and analysis(tab) == ["", ""]
-}
-
-test "a key is work that Clear, Restore and a link all ask about" {
-  tab = open_tune("4/4 C4:4")
-  tab.click("Edit the tune")
-  tab.type("Key", "A minor")
-  tab.visit(link_to("4/4 C4:4"))
-  tab.click("Keep mine")
-  tab.type("Envelope", "Greensleeves")
-  tab.click("Edit the tune")
-  tab.type("Key", "E minor")
-  click_each(tab, ["Clear", "Keep mine", "Restore the original", "Keep mine"])
-  expect tab.value("Key") == "E minor"
+test "a minor key's ♯6 and ♯7 go by sound, and other notes outside the scale by their letters" {
+  (tune, degrees, numerals) = each(
+    ("key=G#m (G#m) D#4:4 F4:4 G4:4 G#4:4", "5 ♯6 ♯7 1", "i"),
+    ("key=C#m (Cdim) C4:1 (C#m) C#4:1", "♯7 1", "♯vii° i"),
+    ("key=C (C) G#4:2 Ab4:2", "♯5 ♭6", "I"),
+  )
+  expect analysis(open_tune("4/4 {tune}")) == [degrees, numerals]
 }

@@ -60,6 +60,19 @@ test "Restore asks if all that has changed is a mark" {
   expect tab.count(css(".phrase")) == 2
 }
 
+test "a key is work that Clear, Restore and a link all ask about" {
+  tab = open_tune("4/4 C4:4")
+  tab.click("Edit the tune")
+  tab.type("Key", "A minor")
+  tab.visit(link_to("4/4 C4:4"))
+  tab.click("Keep mine")
+  tab.type("Envelope", "Greensleeves")
+  tab.click("Edit the tune")
+  tab.type("Key", "E minor")
+  click_each(tab, ["Clear", "Keep mine", "Restore the original", "Keep mine"])
+  expect tab.value("Key") == "E minor"
+}
+
 test "neither button costs someone any kind of work, or a step of Undo, unless they agree" {
   set_time_limit(120s)
   work = each(

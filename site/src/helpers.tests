@@ -58,3 +58,6 @@ pub fn stuck(tab: BrowserTab) -> Text {
   printed = tab.texts(css(".stamp:not(.floating) b, .stamp:not(.floating) small"))
   List.filled_by(printed.size / 2, i => "{printed[2 * i]}{printed[2 * i + 1]}").join(" ")
 }
+
+// The line under "Every level" that gives the deepest level's degrees.
+pub fn degree_row(tab: BrowserTab) -> Text { tab.texts(css(".spelling > *")).join(" ") }

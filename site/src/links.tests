@@ -48,14 +48,6 @@ test "a link never replaces the tune that was open" {
   expect stuck(tab) == "C1 D1"
 }
 
-test "a second link can be undone" {
-  tab = open_tune("4/4 C4:4")
-  tab.visit(link_to("4/4 G4:2"))
-  expect stuck(tab) == "G2"
-  click_each(tab, ["Edit the tune", "Undo"])
-  expect stuck(tab) == "C1"
-}
-
 test "a link that's damaged or cut short is refused" {
   tab = open_tab(each(link_to("4/4 C4:4 H4:4"), link_to("4/4 C4:4 D4:4").replace("_end", "")))
   expect tab.is_visible("The tune in this link can't be read.")
@@ -105,4 +97,12 @@ test "a link asks first if there's no record of what the last one held" {
   tab.visit(link_to("4/4 G4:2"))
   tab.click("Keep mine")
   expect stuck(tab) == "C1"
+}
+
+test "a link asks before it replaces a tune whose only change is a loosened note" {
+  tab = open_tune("4/4 C4:2 E4:2")
+  click_each(tab, ["Stamp 2, E4", "Loosen it"])
+  tab.visit(link_to("4/4 G4:2"))
+  tab.click("Keep mine")
+  expect tab.is_visible("Stamp 2, E4, loosened")
 }

@@ -1,7 +1,5 @@
-import test_tabs { BrowserTab, css, open_blank_tab, open_tab }
-import ./helpers {
-  SilentSpeaker, click_each, link_to, open_tune, send_to_friend, store_tune, stuck,
-}
+import test_tabs { BrowserTab, css, open_tab }
+import ./helpers { SilentSpeaker, click_each, open_tune, send_to_friend, stuck }
 import ./sound/speaker { Speaker }
 
 with test_tabs, Speaker = SilentSpeaker {}
@@ -128,24 +126,8 @@ test "loosening survives a reload and a link, and is worth a question before it'
   }
 }
 
-test "a link asks before it replaces a tune whose only change is a loosened note" {
-  tab = open_tune("4/4 C4:2 E4:2")
-  loosen(tab, "Stamp 2, E4")
-  tab.visit(link_to("4/4 G4:2"))
-  tab.click("Keep mine")
-  expect tab.is_visible("Stamp 2, E4, loosened")
-}
-
 test "loosening moves with its note" {
   tab = open_tune("4/4 C4:2 E4:2? G4:2")
   click_each(tab, ["Edit the tune", "Stamp 1, C4", "Remove", "Higher", "Longer", "D4"])
   expect stuck(tab) == "D1 F3 G2" and tab.texts(css(".loosened b")) == ["F"]
-}
-
-test "a tune that was saved before there was loosening opens whole, with nothing loosened" {
-  tab = open_blank_tab()
-  store_tune(tab, "disguise", "4/4 tempo=96 key=G (G) G4:2! B4:2 (D) A4:1; (G) G4:1")
-  tab.visit("/")
-  expect stuck(tab) == "G2 B2 A4 G4" and tab.count(css(".loosened")) == 0
-  expect tab.texts(css(".glued b")) == ["G"] and tab.texts(css(".spelling b")) == ["1 2 | 1"]
 }

@@ -1,5 +1,8 @@
 import test_tabs { css }
-import ./helpers { SilentSpeaker, analysis, cadences, click_each, open_tune, send_to_friend, stuck }
+import ./helpers {
+  SilentSpeaker, analysis, cadences, click_each, degree_row, open_tune, send_to_friend, soak_to,
+  stuck,
+}
 import ./sound/speaker { Speaker }
 
 with test_tabs, Speaker = SilentSpeaker {}
@@ -64,4 +67,32 @@ test "a rest can't be marked, and the last note closes a phrase even when it's u
   expect not tab.is_visible("Mark as closing note")
   click_each(tab, ["Edit the tune", "Stamp 3, rest"])
   expect tab.is_disabled("Mark as closing note")
+}
+
+test "a cadence survives writing its chords again, however they're spelled" {
+  (tune, cadence, approach, stamps, degrees, numerals) = each(
+    (
+      "key=C (C) E4:1 (G7) D4:1 (C) C4:1 (C) C4:1",
+      "Perfect authentic",
+      "D4",
+      "E4 D8 C4",
+      "C major: 3 2 1",
+      "I V7 I",
+    ),
+    (
+      "key=F (F) A4:1 (Bb) D5:1 (A#) r:1 (F) C5:1 (F) A4:1",
+      "Plagal",
+      "D5",
+      "A4 D12 A4",
+      "F major: 3 6 3",
+      "I IV I",
+    ),
+  )
+  tab = open_tune("4/4 {tune}")
+  expect cadences(tab) == [cadence]
+  soak_to(tab, "Backbone")
+  expect stuck(tab) == stamps and degree_row(tab) == "The backbone in {degrees}"
+  expect tab.texts(css(".postmark:not(.washed) .numeral")).join(" ") == numerals
+  tab.click("Stamp 2, {approach}")
+  expect tab.texts(css("#verdict h2")) == ["Approach note {approach} in bar 2"]
 }

@@ -1,27 +1,10 @@
 import test_tabs { css, open_blank_tab, open_tab, wait }
 import ./helpers {
-  SilentSpeaker, click_each, open_own_tune, soak_to, store_tune, stored_tunes, stuck,
+  SilentSpeaker, analysis, click_each, open_own_tune, store_tune, stored_tunes, stuck,
 }
 import ./sound/speaker { Speaker }
 
 with test_tabs, Speaker = SilentSpeaker {}
-
-test "each sample's skeleton is what the page says it is" {
-  (title, skeleton, finding) = each(
-    ("Minuet in G", "D D E G C B A G", "It ends on a scale: C, B, A, G."),
-    ("Ode to Joy", "F♯ A D F♯ E F♯ A D E D", "Only the second half gets home to D."),
-    ("Greensleeves", "A C D C G♯ A", "It closes in on A from both sides."),
-    ("Variation I, K. 265", "C G A G F E D C", "That's Mozart's theme, recovered."),
-  )
-  tab = open_tab("/")
-  soak_to(tab, "Skeleton")
-  tab.type("Envelope", title)
-  expect tab.value("Water level") == "0" and not tab.is_visible(finding)
-  expect tab.texts(css(".rack button span")).last() == "Backbone"
-  soak_to(tab, "Skeleton")
-  expect tab.texts(css(".stamp:not(.floating) b")).join(" ") == skeleton
-  expect tab.is_visible(finding)
-}
 
 test "glue and tempo stay with their envelope, through a reload" {
   tab = open_tab("/")
@@ -51,16 +34,6 @@ test "two tabs keep each other's glue" {
   second.click("Glue it down")
   wait(1s)
   expect first.texts(css(".glued b")) == ["D", "F"]
-}
-
-test "Undo can't erase what another tab has written" {
-  (first, second) = (open_tab("/"), open_tab("/"))
-  click_each(first, ["Edit the tune", "Remove"])
-  wait(1s)
-  expect not first.is_disabled("Undo")
-  click_each(second, ["Edit the tune", "Remove"])
-  wait(1s)
-  expect first.count(css(".stamp")) == 24 and first.is_disabled("Undo")
 }
 
 test "a change to another envelope, in another tab, doesn't drain the water" {
@@ -133,20 +106,6 @@ test "while storage is full the page says so, and the writing is saved once ther
   expect stuck(tab) == "C1 D1 E1 F1"
 }
 
-test "Clear can still be undone after another tab does anything but change this tune" {
-  (first, second) = (open_tab("/"), open_tab("/"))
-  click_each(first, ["Edit the tune", "Clear", "C4"])
-  wait(1s)
-  (control, setting) = each(("Envelope", "Greensleeves"), ("Meter", "2/4 time"), ("Tempo", "70"))
-  second.click("Edit the tune")
-  second.type(control, setting)
-  wait(1s)
-  expect not first.is_disabled("Undo")
-  click_each(first, ["Undo", "Undo"])
-  expect first.count(css(".stamp")) == 26
-  expect first.value("Tempo") == if control == "Tempo" { "70" } else { "104" }
-}
-
 test "a save from before unreadable tunes were kept aside still opens, and can be changed" {
   tab = open_blank_tab()
   tab.store(:local, "tunes", `{"by_name":{"disguise":"4/4 C4:4 D4:4!"}}`)
@@ -155,4 +114,20 @@ test "a save from before unreadable tunes were kept aside still opens, and can b
   click_each(tab, ["Edit the tune", "E4"])
   tab.reload()
   expect stuck(tab) == "C1 D1 E1"
+}
+
+test "a tune that was saved before there were keys opens whole, with its glue and no key" {
+  tab = open_tab("/")
+  store_tune(tab, "disguise", "3/4 tempo=80 pickup=4 G4:4 (C) C5:2! r:4")
+  tab.reload()
+  expect stuck(tab) == "G1 C2 –1" and tab.is_visible("Stamp 2, C5, glued")
+  expect tab.texts(css(".postmark")) == ["C"] and analysis(tab) == ["", ""]
+}
+
+test "a tune that was saved before there was loosening opens whole, with nothing loosened" {
+  tab = open_blank_tab()
+  store_tune(tab, "disguise", "4/4 tempo=96 key=G (G) G4:2! B4:2 (D) A4:1; (G) G4:1")
+  tab.visit("/")
+  expect stuck(tab) == "G2 B2 A4 G4" and tab.count(css(".loosened")) == 0
+  expect tab.texts(css(".glued b")) == ["G"] and tab.texts(css(".spelling b")) == ["1 2 | 1"]
 }

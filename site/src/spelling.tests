@@ -44,12 +44,3 @@ test "6 and ♯7 both pass from 5 to 1, however they're spelled" {
   tab.click("Raise the water")
   expect stuck(tab) == left
 }
-
-test "a minor key's ♯6 and ♯7 go by sound, and other notes outside the scale by their letters" {
-  (tune, degrees, numerals) = each(
-    ("key=G#m (G#m) D#4:4 F4:4 G4:4 G#4:4", "5 ♯6 ♯7 1", "i"),
-    ("key=C#m (Cdim) C4:1 (C#m) C#4:1", "♯7 1", "♯vii° i"),
-    ("key=C (C) G#4:2 Ab4:2", "♯5 ♭6", "I"),
-  )
-  expect analysis(open_tune("4/4 {tune}")) == [degrees, numerals]
-}

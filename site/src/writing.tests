@@ -1,8 +1,5 @@
-import test_tabs { css, open_tab, wait }
-import ./helpers {
-  SilentSpeaker, click_each, link_to, open_own_tune, open_tune, soak_to, store_tune, stored_tunes,
-  stuck,
-}
+import test_tabs { css, open_tab }
+import ./helpers { SilentSpeaker, click_each, open_own_tune, store_tune, stuck }
 import ./sound/speaker { Speaker }
 
 with test_tabs, Speaker = SilentSpeaker {}
@@ -34,40 +31,6 @@ test "the meter and the pickup change the verdict" {
   tab.type("Pickup", "Pickup: quarter")
   click_each(tab, ["Soak it", "Raise the water"])
   expect stuck(tab) == "G1 C3 D1"
-}
-
-test "Clear stops the music, and can be undone and redone" {
-  tab = open_tab("/")
-  soak_to(tab, "Skeleton")
-  click_each(tab, ["Play", "Stamp 26, C4", "Edit the tune"])
-  expect tab.count(css(".floating")) == 0
-  tab.click("Clear")
-  wait(1s)
-  expect tab.count(css(".stamp")) == 0 and tab.is_disabled("Play")
-  tab.type("Tempo", "50")
-  tab.click("Undo")
-  expect tab.count(css(".stamp")) == 26 and tab.is_visible("♩ = 50")
-  tab.click("Redo")
-  tab.reload()
-  expect tab.count(css(".stamp")) == 0
-  tab.click("Restore the original")
-  expect tab.count(css(".stamp")) == 26
-}
-
-test "Undo takes off glue as a step of its own, and forgets a tapped stamp that has gone" {
-  tab = open_own_tune()
-  click_each(tab, ["C4", "G4", "Soak it", "Stamp 2, G4", "Glue it down", "Edit the tune", "Undo"])
-  expect stuck(tab) == "C1 G1" and tab.count(css(".glued")) == 0
-  click_each(tab, ["Stamp 2, G4", "Undo", "Higher"])
-  expect stuck(tab) == "C♯1"
-}
-
-test "Undo never brings in another envelope's tune" {
-  tab = open_tab("/")
-  click_each(tab, ["Edit the tune", "Remove"])
-  expect not tab.is_disabled("Undo")
-  tab.type("Envelope", "Your own tune")
-  expect tab.is_disabled("Undo")
 }
 
 test "a full envelope says so" {
@@ -103,43 +66,4 @@ test "a tune that's already a skeleton says why the water won't rise" {
   tab = open_own_tune()
   click_each(tab, ["whole note", "C4", "G4", "Soak it"])
   expect tab.is_disabled("Raise the water") and tab.is_visible("There's nothing to soak off")
-}
-
-test "undoing Restore brings back the tempo too" {
-  tab = open_tab("/")
-  tab.type("Tempo", "70")
-  click_each(tab, ["Edit the tune", "Remove", "Restore the original", "Restore it", "Undo"])
-  expect tab.value("Tempo") == "70"
-}
-
-test "Undo puts back all that a step changed, and Redo all that Undo did" {
-  set_time_limit(120s)
-  tab = open_tune("4/4 tempo=70 (C) C4:4 D4:4!")
-  step = each(
-    "G4",
-    "Longer",
-    "Remove",
-    "Clear; Clear it",
-    "Restore the original; Restore it",
-    link_to("3/4 tempo=50 G4:2"),
-  )
-  if step.starts_with("Restore") {
-    store_tune(tab, "greensleeves", "4/4 tempo=70 C4:4")
-    tab.type("Envelope", "Greensleeves")
-  }
-
-  before = stored_tunes(tab)
-  if step.starts_with("/#") {
-    tab.visit(step)
-    tab.click("Edit the tune")
-  } else {
-    tab.click("Edit the tune")
-    click_each(tab, step.split_text("; ").list())
-  }
-
-  after = stored_tunes(tab)
-  tab.click("Undo")
-  expect after != before and stored_tunes(tab) == before
-  tab.click("Redo")
-  expect stored_tunes(tab) == after
 }

@@ -1,7 +1,6 @@
 import random
 import ../music/notation { written }
-import ../music/pitch { Accidental, Letter }
-import ./helpers { punctuate }
+import ./helpers { all_names, punctuate }
 
 // Each cadence note's number as the page counts them, and after a closing note's, its cadence.
 fn endings(text: Str) -> Text {
@@ -67,12 +66,10 @@ test endings {
 // Writes the chord that's sounding again on some bar lines, under any name that sounds the same.
 fn restate_some(tune: Tune, seed: Int) -> Tune {
   var dice = random.new(seed + 4), restated = tune
-  names =
-    Letter.all.flat_map(letter => Accidental.all.map(accidental => Name { letter, accidental }))
   for tick in 0..tune.ticks() {
     if tune.bars.place_at(tick) != :downbeat or dice.below(3) > seed % 3 { continue }
     chord = tune.chord_at(tick) else continue
-    roots = names.filter(name => (name.semitone() - chord.root.semitone()) % 12 == 0)
+    roots = all_names.filter(name => (name.semitone() - chord.root.semitone()) % 12 == 0)
     restated.chords[tick] = Chord { ..chord, root: roots[dice.below(roots.size)] }
   }
 

@@ -1,10 +1,15 @@
 import random
 import ../music/chord { Chord, Quality }
-import ../music/pitch { Letter, Name, Pitch }
+import ../music/pitch { Accidental, Letter, Name, Pitch }
 import ../music/rhythm { Bars, Length, Meter }
 import ../music/scale { Key }
 import ../music/tune { Note, Tune }
 import ./level { Level }
+
+// These include the ones that only a link can bring, such as E♯ and C♭.
+pub const all_names = Letter.all.flat_map(letter => {
+  Accidental.all.map(accidental => Name { letter, accidental })
+})
 
 // Shows each stamp's name and its length in ticks.
 pub fn sketch(level: Level) -> Text {

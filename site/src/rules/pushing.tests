@@ -1,10 +1,10 @@
 import ../music/notation { written }
 import ./grip { grip_of }
-import ./helpers { sketch }
+import ./helpers { pushed_to, sketch, syncopate }
 import ./level { Level }
 import ./passing { is_passing }
 import ./soak { soak }
-import ./strength { strength_of }
+import ./strength { length_points, place_points, strength_of }
 
 fn pushes(text: Str) -> Text {
   Level.dry(written(text)).stamps.map(stamp => "{stamp.push}").join(" ")
@@ -60,4 +60,32 @@ test "a note that clashes with the next chord, or is a quarter early, isn't push
   )
   levels = soak(written(text))
   expect levels[0].stamps.all(stamp => stamp.push == 0) and levels.map(sketch).last() == skeleton
+}
+
+test "a closing note that comes an eighth before its chord is in the skeleton" {
+  expect soak(written("4/4 (G7) D4:4 F4:4 B3:4. (C+2) C4:1 r:8")).map(sketch)
+    == ["D4 F4 B6 C16 r2", "D4 F4 B6 C18", "D8 B6 C18", "D14 C18"]
+}
+
+test "at every level, a pushed note is judged at its point and any other where it begins" {
+  var pushed = 0
+  for seed in 0..300 {
+    tune = syncopate(seed)
+    levels = soak(tune)
+    for level in levels {
+      for at, stamp in level.stamps {
+        (point, written_start) = (pushed_to(tune, stamp.id), levels[0].stamps[stamp.id].start)
+        expect stamp.chord == tune.chord_at(point else written_start)
+        expect stamp.region == tune.region_at(point else written_start)
+        strength = strength_of(level, at)
+        expect strength.place == place_points(tune.bars.place_at(point else stamp.start))
+        expect strength.length == length_points(stamp.end - stamp.start)
+        if point is none { continue }
+        expect stamp.start == written_start
+        pushed += 1
+      }
+    }
+  }
+
+  expect pushed > 1000
 }

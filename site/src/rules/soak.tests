@@ -1,8 +1,7 @@
 import ../music/notation { written }
 import ../music/rhythm { Bars }
 import ../music/samples
-import ./helpers { Move, pushed_to, sketch, syncopate, wander }
-import ./strength { length_points, place_points, strength_of }
+import ./helpers { Move, sketch, wander }
 
 fn sketches(text: Str) -> List<Text> { soak(written(text)).map(sketch) }
 
@@ -62,34 +61,6 @@ test "without glue, a skeleton has at most one note for each region" (
 test "a closing note outlasts its downbeat, even if a rest stays after it" {
   ending = each("C4:4 r:4", "C4:4 r:4!", "C4:2 | r:1")
   expect sketches("4/4 (C) E4:2 {ending}").last()?.starts_with("C") == true
-}
-
-test "a closing note that comes an eighth before its chord is in the skeleton" {
-  expect sketches("4/4 (G7) D4:4 F4:4 B3:4. (C+2) C4:1 r:8")
-    == ["D4 F4 B6 C16 r2", "D4 F4 B6 C18", "D8 B6 C18", "D14 C18"]
-}
-
-test "at every level, a pushed note is judged at its point and any other where it begins" {
-  var pushed = 0
-  for seed in 0..300 {
-    tune = syncopate(seed)
-    levels = soak(tune)
-    for level in levels {
-      for at, stamp in level.stamps {
-        (point, written_start) = (pushed_to(tune, stamp.id), levels[0].stamps[stamp.id].start)
-        expect stamp.chord == tune.chord_at(point else written_start)
-        expect stamp.region == tune.region_at(point else written_start)
-        strength = strength_of(level, at)
-        expect strength.place == place_points(tune.bars.place_at(point else stamp.start))
-        expect strength.length == length_points(stamp.end - stamp.start)
-        if point is none { continue }
-        expect stamp.start == written_start
-        pushed += 1
-      }
-    }
-  }
-
-  expect pushed > 1000
 }
 
 test "with a key, a cadence's notes don't pass" {

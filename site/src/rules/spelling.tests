@@ -1,21 +1,16 @@
 // With a key, a note is judged by its sound and its degree, and never by its name.
 import random
-import ../music/pitch { Accidental, Direction, Letter, Name, Octave, Pitch }
+import ../music/pitch { Direction, Pitch }
 import ../music/scale { Key, Mode }
 import ../music/tune { Note, Tune }
 import ./cadence { Role }
 import ./figure { Figure, figure_of }
-import ./helpers { punctuate }
+import ./helpers { all_names, punctuate }
 import ./level { Level }
 import ./passing { step_after }
 import ./soak { soak }
 
-// These include the ones that only a link can bring, such as E♯ and C♭.
-const names = Letter.all.flat_map(letter => {
-  Accidental.all.map(accidental => Name { letter, accidental })
-})
-
-const pitches = names.flat_map(name => [3, 4, 5, 6].map(octave => Pitch { name, octave }))
+const pitches = all_names.flat_map(name => [3, 4, 5, 6].map(octave => Pitch { name, octave }))
 
 // A step, from the words in README.md.
 fn step_in(key: Key?, from: Pitch, to: Pitch) -> Direction? {
@@ -35,10 +30,11 @@ fn step_in(key: Key?, from: Pitch, to: Pitch) -> Direction? {
 // A punctuated tune that's moved to any key, with some notes a semitone off, and spelled anyhow.
 fn chromatic(seed: Int) -> Tune {
   var dice = random.new(seed + 3), tune = punctuate(seed)
-  tonic = names[dice.below(names.size)]
+  tonic = all_names[dice.below(all_names.size)]
   tune.key = Key { tonic, mode: Mode.all[dice.below(2)] }
   for _, edit chord in tune.chords {
-    roots = names.filter(it => (it.semitone() - chord.root.semitone() - tonic.semitone()) % 12 == 0)
+    roots =
+      all_names.filter(it => (it.semitone() - chord.root.semitone() - tonic.semitone()) % 12 == 0)
     chord.root = roots[dice.below(roots.size)]
   }
 
@@ -73,7 +69,7 @@ fn reading(level: Level) -> List<(Size, Int, Role?, Figure)> {
 }
 
 test "between any two notes, in any key or none, just the right moves are steps" {
-  keys = Mode.all.flat_map(mode => names.map(tonic => some(Key { tonic, mode })))
+  keys = Mode.all.flat_map(mode => all_names.map(tonic => some(Key { tonic, mode })))
   for key in keys + [none] {
     for from in pitches.filter(it => it.octave == 4) {
       for to in pitches.filter(it => it.octave < 6) {
