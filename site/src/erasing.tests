@@ -23,6 +23,18 @@ test "Clear asks first, Escape keeps the tune, and a yes is one step of Undo" {
   expect stuck(tab) == "C1 E1" and tab.is_disabled("Undo")
 }
 
+test "Clear leaves the meter, the pickup, the key and the tempo" {
+  tab = open_tune("6/8 tempo=70 pickup=8 key=Em B3:8 (Em) E4:4.")
+  click_each(tab, ["Edit the tune", "Clear", "Clear it"])
+  expect tab.count(css(".stamp, .postmark")) == 0
+  expect ["Meter", "Pickup", "Key", "Tempo"].map(control => tab.value(control))
+    == ["six_eight", "eighth", "E minor", "70"]
+  expect tab.count(css(".vacant")) == 7 and tab.is_visible("Add a chord at bar 0, beat 2")
+  for bar in 1..=3 {
+    expect [1, 2].all(beat => tab.is_visible("Add a chord at bar {bar}, beat {beat}"))
+  }
+}
+
 test "a sample's tempo isn't worth a question, but its glue is" {
   tab = open_tab("/")
   tab.type("Envelope", "Ode to Joy")

@@ -81,6 +81,15 @@ test "on a phone, the envelope follows the writing" {
   expect is_in_basin(tab, "Go to the end")
 }
 
+test "a new stamp that's wider than the basin shows its end, and the +" {
+  tab = open_tune("4/4 C4:16")
+  tab.resize(360, 740)
+  click_each(tab, ["Edit the tune", "whole note", "E4"])
+  (basin, stamp) = (tab.bounding_box(css(".basin")), tab.bounding_box("Stamp 2, E4"))
+  expect stamp.width > basin.width and basin.x < stamp.x + stamp.width < basin.x + basin.width
+  expect is_in_basin(tab, "Go to the end")
+}
+
 test "on a phone, the envelope follows the music" {
   tab = open_tab("/")
   tab.resize(360, 740)

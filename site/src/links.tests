@@ -106,3 +106,16 @@ test "a link asks before it replaces a tune whose only change is a loosened note
   tab.click("Keep mine")
   expect tab.is_visible("Stamp 2, E4, loosened")
 }
+
+test "after a link to your own changes, the next link doesn't ask, and Undo brings them back" {
+  tab = open_tune("4/4 C4:2 E4:2")
+  click_each(tab, ["Stamp 2, E4", "Loosen it"])
+  for notation in ["4/4 C4:2 E4:2?", "4/4 G4:1"] {
+    tab.visit(link_to(notation))
+    expect not tab.is_visible("Keep mine")
+  }
+
+  expect stuck(tab) == "G4"
+  click_each(tab, ["Edit the tune", "Undo"])
+  expect stuck(tab) == "C2 E2" and tab.is_visible("Stamp 2, E4, loosened")
+}

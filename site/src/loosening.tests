@@ -46,6 +46,12 @@ test "L loosens a note that has its bar to itself, and its chord washes out" {
   expect stuck(tab) == "G4 A4 G4"
 }
 
+test "a loosened note's chord stays if another note was written over it" {
+  tab = open_tune("4/4 (C) E4:1 (G) D4:1? B3:1 (C) C4:1")
+  expect rises(tab) == ["Skeleton: E8 B4 C4"] and tab.count(css(".washed")) == 0
+  expect tab.is_visible("This rise lifted 1 loosened note.")
+}
+
 test "a loosened note leaves with the passing notes" {
   tab = open_tune("4/4 (C) C4:4 D4:4 E4:2 (G) B4:2 G4:2 (C) C5:1")
   loosen(tab, "Stamp 4, B4")

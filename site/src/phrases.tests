@@ -96,3 +96,29 @@ test "a cadence survives writing its chords again, however they're spelled" {
   tab.click("Stamp 2, {approach}")
   expect tab.texts(css("#verdict h2")) == ["Approach note {approach} in bar 2"]
 }
+
+test "a pushed note closes its phrase, in a tune that's also glued and loosened" {
+  first = "(Gm) D5:4 C5:4 A#4:4 (D7) A4:4! F#4:4. (Eb+2) G4:2.;"
+  tab = open_tune("3/4 key=Gm {first} r:8 (Cm) D#5:4? C5:2 (Cm) G4:2. (Gm) A#4:2.")
+  expect tab.texts(css(".rack small")) == ["11", "9", "8", "6"]
+  soak_to(tab, "Skeleton")
+  expect tab.is_disabled("Raise the water") and stuck(tab) == "D3 A2½ G3½ C3 G3 A♯3"
+  expect tab.texts(css(".floating b")) == ["C", "A♯", "F♯", "–", "D♯"]
+  expect degree_row(tab) == "The skeleton in G minor: 5 2 1 | 4 1 3"
+  expect cadences(tab) == ["Deceptive", "Plagal"] and tab.count(css(".washed")) == 0
+  tab.click("Stamp 6, G4")
+  expect tab.texts(css("#verdict h2")) == ["Closing note G4 in bar 3"]
+  expect tab.has_text(css("#verdict"), "comes an eighth early")
+  expect tab.texts(css("#verdict dt"))
+    == ["Has grown to 14 sixteenths", "On the downbeat", "In the E♭ chord", "Grip"]
+  expect tab.texts(css("#verdict dd")) == ["+4", "+5", "+8", "17"]
+}
+
+test "a short phrase's cadence has a short label, and cadence notes can leave nothing to soak off" {
+  tab = open_tune("4/4 key=C (C) E4:4 (G) D4:4; (C) E4:2 (G7) D4:1 (C) C4:1")
+  expect tab.texts(css(".cadence")) == ["Half", "Perfect authentic cadence"]
+  expect tab.texts(css("#verdict h2, #verdict p"))[..2] == [
+    "There's nothing to soak off",
+    "Every stamp is either glued down, a cadence note, or the main note of its bar and chord.",
+  ]
+}

@@ -46,3 +46,14 @@ test "every floating stamp's verdict names a level where it's stuck with just th
     expect tab.count(css("#verdict .dateline")) == 0
   }
 }
+
+test "a glued rest is told that it has hardly any grip of its own" {
+  tab = open_tune("4/4 C4:2 r:2!")
+  tab.click("Stamp 2, rest, glued")
+  expect tab.texts(css("#verdict h2, #verdict p")) == [
+    "Rest in bar 1",
+    "It's only a breath, so it has hardly any grip. Your glue holds it down, however deep the water gets.",
+  ]
+  expect tab.texts(css("#verdict dt")) == ["Is silent", "Grip without your glue"]
+  expect tab.texts(css("#verdict dd")) == ["+1", "1"]
+}

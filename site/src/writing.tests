@@ -1,5 +1,5 @@
 import test_tabs { css, open_tab }
-import ./helpers { SilentSpeaker, click_each, open_own_tune, store_tune, stuck }
+import ./helpers { SilentSpeaker, click_each, open_own_tune, open_tune, store_tune, stuck }
 import ./sound/speaker { Speaker }
 
 with test_tabs, Speaker = SilentSpeaker {}
@@ -66,4 +66,14 @@ test "a tune that's already a skeleton says why the water won't rise" {
   tab = open_own_tune()
   click_each(tab, ["whole note", "C4", "G4", "Soak it"])
   expect tab.is_disabled("Raise the water") and tab.is_visible("There's nothing to soak off")
+}
+
+test "shortening a tune hides its later chords, and they come back as it grows" {
+  tab = open_tune("4/4 (C) C4:1 (F) F4:1 (G) G4:1 (C) E4:1 (Am) A4:1 (Dm) F4:1")
+  click_each(tab, ["Edit the tune", "Remove", "Remove", "Remove", "Remove"])
+  expect tab.texts(css(".postmark")) == ["C", "F", "G", "C"]
+  tab.click("Soak it")
+  expect tab.texts(css(".postmark")) == ["C", "F"]
+  click_each(tab, ["Edit the tune", "whole note", "C4", "C4", "C4", "C4"])
+  expect tab.texts(css(".postmark")) == ["C", "F", "G", "C", "Am", "Dm"]
 }
