@@ -35,7 +35,7 @@ pub fn with_loosening_toggled(note: Note) -> Note? {
 // A typed letter has no octave, so it takes the one that's closest to the note before it.
 pub fn nearest_pitch(name: Name, earlier: [Note]) -> Pitch {
   previous = earlier.filter_map(note => note.pitch).last() else return Pitch { name, octave: 4 }
-  octave = (previous.degree() - Int(name.letter) + 3) / 7
+  octave = (previous.staff_height() - Int(name.letter) + 3) / 7
   Pitch { name, octave: Octave.of(octave) else previous.octave }
 }
 

@@ -1,5 +1,4 @@
 // Pitches keep their spelling, since with no key, F to G♯ is a step and F to A♭ is a leap.
-import ./scale { Key }
 
 pub table Letter | label: Str | semitone: Int {
   c              | "C"        | 0
@@ -22,7 +21,6 @@ pub data Name { letter: Letter, accidental: Accidental = :natural }
 
 pub type Octave = Int where 3 <= it <= 6
 pub data Pitch { name: Name, octave: Octave }
-pub type Direction = up | down
 
 pub fn Name.label(self) -> Text { "{@letter.label}{@accidental.sign}" }
 
@@ -43,28 +41,4 @@ pub fn Pitch.label(self) -> Text { "{@name.label()}{@octave}" }
 pub fn Pitch.midi(self) -> Int { 12 * (@octave + 1) + @name.semitone() }
 
 // Counts the lines and spaces of a staff.
-pub fn Pitch.degree(self) -> Int { 7 * @octave + Int(@name.letter) }
-
-// Returns none for a leap or a repeat. A chromatic move, such as F to F♯, counts as a step, and
-// so does any whole tone, since someone who means B♭ to C may well enter A♯. A wider move goes by
-// its degrees if there's a key, and else by its letters.
-pub fn Pitch.step_to(self, next: Pitch, key: Key?) -> Direction? {
-  semitones = next.midi() - @midi()
-  is_step = semitones.abs() <= 2
-    or if key is some(it) {
-      semitones.abs() == 3 and it.degree_of(@name).is_next_to(it.degree_of(next.name))
-    } else {
-      (next.degree() - @degree()).abs() <= 1
-    }
-
-  if not is_step or semitones == 0 { return none }
-  if semitones > 0 { :up } else { :down }
-}
-
-// With a key, a step to or from a note is one for any other of the same sound and degree.
-pub proof fn steps_ignore_spelling(key: Key, pitch: Pitch, respelled: Pitch, other: Pitch) {
-  require respelled.midi() == pitch.midi()
-  require key.degree_of(respelled.name) == key.degree_of(pitch.name)
-  claim respelled.step_to(other, key) == pitch.step_to(other, key)
-  claim other.step_to(respelled, key) == other.step_to(pitch, key)
-}
+pub fn Pitch.staff_height(self) -> Int { 7 * @octave + Int(@name.letter) }

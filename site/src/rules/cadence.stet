@@ -2,6 +2,7 @@
 import ../music/chord { Chord }
 import ../music/pitch { Name }
 import ../music/scale { Key }
+import ../music/step { step_between }
 import ../music/tune { Tune }
 import ./level { Level, Stamp, no_note_overreaches }
 import ./strength { clashes, strength_of }
@@ -143,7 +144,7 @@ fn merit(dry: Level, at: Size, closing: Size) -> (Int, Bool, Bool, Int) {
   stamp = dry.stamps[at]
   is_step = stamp.note.pitch is some(from)
     and dry.stamps[closing].note.pitch is some(to)
-    and from.step_to(to, dry.key) is not none
+    and step_between(from, to, dry.key) is not none
   bar = dry.bars.number_at(stamp.judged_start())
   (bar, stamp.note.is_glued, is_step, strength_of(dry, at).total())
 }

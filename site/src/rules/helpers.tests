@@ -22,10 +22,10 @@ pub type Distance = Int where -2 <= it <= 3
 pub data Move { distance: Distance, length: Length, is_glued: Bool, chord: Chord? }
 
 pub fn wander(moves: [Move], bars: Bars) -> Tune {
-  var tune = Tune { bars }, degree = 14
+  var tune = Tune { bars }, height = 14
   for move in moves {
-    degree = (degree + move.distance).floor_mod(28)
-    pitch = Pitch { name: Name { letter: Letter.all[degree % 7] }, octave: 3 + degree / 7 }
+    height = (height + move.distance).floor_mod(28)
+    pitch = Pitch { name: Name { letter: Letter.all[height % 7] }, octave: 3 + height / 7 }
     if move.chord is some(chord) { tune.chords[tune.ticks()] = chord }
     sound = if move.distance == 3 { none } else { some(pitch) }
     tune.notes.push(Note { pitch: sound, length: move.length, is_glued: move.is_glued })

@@ -1,12 +1,12 @@
 // Which notes merely pass, and what they connect. Notes are named by their positions in a level.
-import ../music/pitch { Direction }
+import ../music/step { Direction, step_between }
 import ./level { Level }
 import ./strength { clashes, strength_of }
 
 // The step from this note to the next. It's none for a leap, a repeat, a rest or the tune's end.
 pub fn step_after(level: Level, at: Int) -> Direction? {
   from = try level.stamps.get(at)?.note.pitch
-  from.step_to(try level.stamps.get(at + 1)?.note.pitch, level.key)
+  step_between(from, try level.stamps.get(at + 1)?.note.pitch, level.key)
 }
 
 pub fn is_stepped_through(level: Level, at: Int) -> Bool {

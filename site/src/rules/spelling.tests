@@ -1,7 +1,8 @@
 // With a key, a note is judged by its sound and its degree, and never by its name.
 import random
-import ../music/pitch { Direction, Pitch }
+import ../music/pitch { Pitch }
 import ../music/scale { Key, Mode }
+import ../music/step { Direction }
 import ../music/tune { Note, Tune }
 import ./cadence { Role }
 import ./figure { Figure, figure_of }
@@ -20,7 +21,7 @@ fn step_in(key: Key?, from: Pitch, to: Pitch) -> Direction? {
     are_neighbors = numbers[1] == numbers[0] + 1 or numbers == [1, 7]
     semitones is 1 | 2 or (semitones == 3 and are_neighbors)
   } else {
-    semitones is 1 | 2 or (semitones > 0 and (to.degree() - from.degree()).abs() <= 1)
+    semitones is 1 | 2 or (semitones > 0 and (to.staff_height() - from.staff_height()).abs() <= 1)
   }
 
   if not is_step { return none }

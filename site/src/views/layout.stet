@@ -19,8 +19,8 @@ pub fn Layout.new(tune: Tune, is_writing: Bool = false) -> Layout {
   slots: List<Slot> = if is_writing { slots_within(tune, ticks) } else { [] }
   shortest =
     (tune.notes.map(note => note.length.ticks) + slots.map(slot => slot.ticks)).min() else 2
-  degrees = tune.notes.filter_map(note => note.pitch?.degree())
-  (lowest, highest) = (degrees.min() else 0, degrees.max() else 0)
+  heights = tune.notes.filter_map(note => note.pitch?.staff_height())
+  (lowest, highest) = (heights.min() else 0, heights.max() else 0)
   Layout {
     ticks,
     tick_width: narrowest_stamp / min(shortest, 2),
@@ -53,8 +53,8 @@ pub fn Layout.across(self, ticks: Int) -> F64 { F64(ticks) * 100.0 / F64(@ticks)
 
 // From 0 for the highest place to 1 for the lowest. A rest goes halfway.
 pub fn Layout.down(self, pitch: Pitch?) -> F64 {
-  degree = pitch?.degree() else return 0.5
-  0.5 + (@middle - F64(degree)) / @range
+  height = pitch?.staff_height() else return 0.5
+  0.5 + (@middle - F64(height)) / @range
 }
 
 // A stamp's face value is its length in quarter notes.
