@@ -13,8 +13,8 @@ import ./state/desk
 import ./state/drawer
 import ./views/toolbar { Toolbar }
 import ./views/transport { PlayButton, SoundControls }
-import ./state/keys
 import ./state/mail
+import ./state/shortcuts
 import ./views/basin { Basin }
 import ./views/verdict { VerdictCard }
 import ./views/water { WaterControls }
@@ -41,7 +41,7 @@ task open_links {
 }
 
 view Page() {
-  <main class="light" on.keydown={keys.press(event)}>
+  <main class="light" on.keydown={shortcuts.press(event)}>
     <header>
       <hgroup>
         <h1>"Soaking a Melody Apart"</h1>

@@ -44,7 +44,7 @@ test "the backbone follows the skeleton, and its verdicts are the skeleton's" {
   expect stuck(tab) == "E8 D8 E2 C2"
 }
 
-test "with no backbone the skeleton is spelled, and with no key or no note nothing is" {
+test "with no backbone the skeleton's degrees are shown, and with no key or no note none are" {
   (notes, expected) = each(
     ("key=C (C) E4:1 (G7) G4:2 F4:4 D4:4 (C) C4:1", "The skeleton in C major: 3 2 1"),
     ("(C) E4:1", ""),

@@ -60,4 +60,4 @@ pub fn stuck(tab: BrowserTab) -> Text {
 }
 
 // The line under "Every level" that gives the deepest level's degrees.
-pub fn degree_row(tab: BrowserTab) -> Text { tab.texts(css(".spelling > *")).join(" ") }
+pub fn degree_row(tab: BrowserTab) -> Text { tab.texts(css(".degree-row > *")).join(" ") }

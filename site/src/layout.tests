@@ -25,11 +25,11 @@ test "a loosened stamp's verdict and buttons fit a phone, stuck or floating" {
   }
 }
 
-test "on a phone, the backbone's spelling fits, and a very long stamp shows its name" {
+test "on a phone, the backbone's degrees fit, and a very long stamp shows its name" {
   tab = open_tune("4/4 key=C E4:1 G4:1 E4:1 G4:1" + " F#4:4;".repeat(20))
   tab.resize(360, 740)
   soak_to(tab, "Backbone")
-  expect not tab.overflows_horizontally(css("html, .spelling"))
+  expect not tab.overflows_horizontally(css("html, .degree-row"))
   name = tab.bounding_box(css("#stamp-0 b"))
   expect tab.bounding_box("Stamp 1, E4").width > 900.0 and 0.0 < name.x < 344.0 - name.width
 }

@@ -69,10 +69,10 @@ test "the water stays at the skeleton, though loosening and pressing back change
 
 test "a loosened opening is in the skeleton, but isn't its phrase's head" {
   tab = open_tune("4/4 key=C (C) C4:1 E4:1 (G7) D4:1 (C) C4:1")
-  expect tab.texts(css(".spelling b")) == ["1 2 1"]
+  expect tab.texts(css(".degree-row b")) == ["1 2 1"]
   loosen(tab, "Stamp 1, C4")
   expect tab.is_visible("Stamp 1, C4, loosened") and is_told(tab, "the tune needs an opening")
-  expect rises(tab) == ["Backbone: E8 D4 C4"] and tab.texts(css(".spelling b")) == ["3 2 1"]
+  expect rises(tab) == ["Backbone: E8 D4 C4"] and tab.texts(css(".degree-row b")) == ["3 2 1"]
 }
 
 test "if the whole first region is loosened, the note with most points stays" {

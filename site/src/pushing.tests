@@ -4,7 +4,7 @@ import ./sound/speaker { Speaker }
 
 with test_tabs, Speaker = SilentSpeaker {}
 
-test "a closing note that comes early is its bar's main note, and is drawn where it was written" {
+test "a last note that comes early is its bar's main note, and is drawn where it was written" {
   tab = open_tune("4/4 (G7) D4:4 F4:4 B3:4. (C+2) C4:1 r:8")
   tab.click("Stamp 4, C4")
   expect tab.texts(css("#verdict h2")) == ["Main note C4 in bar 2"]

@@ -129,5 +129,5 @@ test "a tune that was saved before there was loosening opens whole, with nothing
   store_tune(tab, "disguise", "4/4 tempo=96 key=G (G) G4:2! B4:2 (D) A4:1; (G) G4:1")
   tab.visit("/")
   expect stuck(tab) == "G2 B2 A4 G4" and tab.count(css(".loosened")) == 0
-  expect tab.texts(css(".glued b")) == ["G"] and tab.texts(css(".spelling b")) == ["1 2 | 1"]
+  expect tab.texts(css(".glued b")) == ["G"] and tab.texts(css(".degree-row b")) == ["1 2 | 1"]
 }

@@ -17,7 +17,7 @@ test "in D minor, G to the sixth degree is a third, however that's spelled" {
   expect cadences(tab) == ["Deceptive"]
   tab.click("Raise the water")
   expect tab.texts(css(".gauge p > *"))[0] == "Skeleton" and stuck(tab) == "F4 A4 {name}4"
-  expect tab.texts(css(".spelling b")) == ["3 5 6"]
+  expect tab.texts(css(".degree-row b")) == ["3 5 6"]
 }
 
 test "with no key, G to A♯ is a step" {

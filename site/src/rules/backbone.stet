@@ -10,7 +10,10 @@ pub fn backbone_of(tune: Tune, skeleton: Level) -> Level? {
   claim if result is some(backbone) { is_backbone_of(backbone, skeleton) }
 
   if tune.key is none { return none }
-  if skeleton.stamps.all(stamp => stamp.note.pitch is none or stamp.is_loose()) { return none }
+  if skeleton.stamps.all(stamp => stamp.note.pitch is none or stamp.counts_as_loosened()) {
+    return none
+  }
+
   stays = List.filled_by(skeleton.stamps.size, at => {
     stamp = skeleton.stamps[at]
     stamp.note.is_glued or stamp.is_cadence_note() or head_of(skeleton, stamp.phrase) == at
@@ -94,7 +97,7 @@ fn can_head(stamp: Stamp, phrase: Int) -> Bool {
 }
 
 // A level's degrees, phrase by phrase, as in "3 2 | 3 2 1".
-pub fn spelled(level: Level, key: Key) -> Text {
+pub fn degrees_by_phrase(level: Level, key: Key) -> Text {
   var phrases = Map<Int, List<Text>>()
   for stamp in level.stamps {
     pitch = stamp.note.pitch else continue

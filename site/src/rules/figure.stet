@@ -1,6 +1,6 @@
 // Names what a note is doing, in a theory class's terms. This explains a verdict and never changes
 // one.
-import ./grip { is_main, leader_of }
+import ./grip { is_main, main_note_of }
 import ./level { Level, Stamp }
 import ./passing { connected_by, connects, is_passing, step_after }
 import ./strength { clashes, strength_of }
@@ -35,7 +35,7 @@ pub fn figure_of(level: Level, at: Size) -> Figure {
 
   if is_passing(level, at) { return :passing }
   if stamp.note.is_loosened { return :loosened }
-  if leader_of(level, at) == at { return :main }
+  if main_note_of(level, at) == at { return :main }
   if is_neighbor(level, at) { return :neighbor }
   if clashes(stamp) { return dissonance(level, at) }
   if sound_alike(level, at - 1, at) { return :repeat }
@@ -84,7 +84,7 @@ pub fn served_by(level: Level, at: Size) -> List<Size> {
     :neighbor => [at - 1, at + 1]
     :suspension | :anticipation | :appoggiatura | :incomplete_neighbor => [at + 1]
     :escape | :repeat => [at - 1]
-    :outsider | :chord_note | :lesser => [leader_of(level, at)]
+    :outsider | :chord_note | :lesser => [main_note_of(level, at)]
   }
 }
 
@@ -100,7 +100,7 @@ spec fn is_true_of(figure: Figure, level: Level, at: Size, served: [Size]) -> Bo
   resolves_by_step = resolves and step_after(level, at) is not none
   match figure {
     :rest => served.is_empty() and stamps[at].note.pitch is none
-    :loosened => served.is_empty() and stamps[at].is_loose()
+    :loosened => served.is_empty() and stamps[at].counts_as_loosened()
     :main => served.is_empty() and is_main(level, at)
     :approach => served.is_empty() and stamps[at].role is some(:approach(_))
     :closing => served.is_empty() and stamps[at].is_closing()

@@ -8,43 +8,45 @@ import ./strength { strength_of }
 // that waits for it.
 pub fn grip_of(level: Level, at: Size) -> Int {
   require at < level.stamps.size
-  claim result >= 0 and (result == 0) == (is_passing(level, at) or level.stamps[at].is_loose())
+  claim result >= 0
+    and (result == 0) == (is_passing(level, at) or level.stamps[at].counts_as_loosened())
 
-  if level.stamps[at].is_loose() or is_passing(level, at) { return 0 }
+  if level.stamps[at].counts_as_loosened() or is_passing(level, at) { return 0 }
   if level.stamps[at].note.pitch is none { return 1 }
   strength_of(level, at).total()
 }
 
 // The note that stands for this one's region: the firmest of those with the highest priority.
 // The earliest wins a tie.
-pub fn leader_of(level: Level, at: Size) -> Size {
+pub fn main_note_of(level: Level, at: Size) -> Size {
   require at < level.stamps.size
   claim result < level.stamps.size and level.stamps[result].region == level.stamps[at].region
   claim is_main(level, result)
 
-  var leader = at, best = (0, -1)
+  var main = at, best = (0, -1)
   for other, stamp in level.stamps {
     invariant (best == (0, -1) and other <= at)
-      or (leader < other and best == (priority(level, leader), grip_of(level, leader)))
+      or (main < other and best == (priority(level, main), grip_of(level, main)))
     invariant every seen in 0..other {
       if level.stamps[seen].region == level.stamps[at].region {
-        best.1 >= 0 and (seen == leader or outranks(level, leader, seen))
+        best.1 >= 0 and (seen == main or outranks(level, main, seen))
       }
     }
 
     if stamp.region != level.stamps[at].region { continue }
     rank = (priority(level, other), grip_of(level, other))
-    if rank > best { (leader, best) = (other, rank) }
+    if rank > best { (main, best) = (other, rank) }
   }
 
-  leader
+  main
 }
 
 // A glued rest gets no priority, or it would silence its whole bar.
 fn priority(level: Level, at: Size) -> Int {
   stamp = level.stamps[at]
   if stamp.note.is_glued and stamp.note.pitch is not none { return 2 }
-  if stamp.is_cadence_note() or (stamp.is_loose() and opening_of(level) == at) { 1 } else { 0 }
+  opens = stamp.counts_as_loosened() and opening_of(level) == at
+  if stamp.is_cadence_note() or opens { 1 } else { 0 }
 }
 
 // Whether this stamp comes ahead of every other in its region.
@@ -74,17 +76,20 @@ pub fn can_lift(level: Level, at: Size) -> Bool {
   claim result == not is_anchored(level, at)
 
   if level.stamps[at].note.is_glued or level.stamps[at].is_cadence_note() { return false }
-  if level.stamps[at].is_loose() {
+  if level.stamps[at].counts_as_loosened() {
     return opening_of(level) != at and not waits_for_passing_note(level, at)
   }
 
-  is_passing(level, at) or leader_of(level, at) != at
+  is_passing(level, at) or main_note_of(level, at) != at
 }
 
 // Whether this stamp is glued, is a cadence note, or is a main note that doesn't pass. A loosened
 // note has to be the opening, or be waiting for a passing note.
 pub spec fn is_anchored(level: Level, at: Size) -> Bool {
-  if level.stamps[at].is_loose() { return is_opening(level, at) or is_connected(level, at) }
+  if level.stamps[at].counts_as_loosened() {
+    return is_opening(level, at) or is_connected(level, at)
+  }
+
   level.stamps[at].note.is_glued
     or level.stamps[at].is_cadence_note()
     or (is_main(level, at) and not is_passing(level, at))

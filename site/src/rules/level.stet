@@ -29,7 +29,7 @@ pub fn Stamp.ticks(self) -> Int { @end - @start }
 pub fn Stamp.is_cadence_note(self) -> Bool { @role is not none }
 
 // Loosening does nothing to a cadence note.
-pub fn Stamp.is_loose(self) -> Bool { @note.is_loosened and not @is_cadence_note() }
+pub fn Stamp.counts_as_loosened(self) -> Bool { @note.is_loosened and not @is_cadence_note() }
 
 pub fn Stamp.is_closing(self) -> Bool { @role is some(:closing(_)) }
 

@@ -9,15 +9,17 @@ pub fn opening_of(level: Level) -> Size? {
   claim every at in 0..level.stamps.size { (result == at) == is_opening(level, at) }
 
   // There's always one if it's needed, since the first note never passes.
-  claim if result is none and level.stamps.size > 0 and level.stamps[0].is_loose() {
-    any at, stamp in level.stamps { is_in_first_region(level, at) and not stamp.is_loose() }
+  claim if result is none and level.stamps.size > 0 and level.stamps[0].counts_as_loosened() {
+    any at, stamp in level.stamps {
+      is_in_first_region(level, at) and not stamp.counts_as_loosened()
+    }
   }
 
   var opening: Size? = none
   for at, stamp in level.stamps {
     invariant if opening is some(it) { it < at and could_open(level, it) }
     invariant every seen in 0..at {
-      if is_in_first_region(level, seen) { level.stamps[seen].is_loose() }
+      if is_in_first_region(level, seen) { level.stamps[seen].counts_as_loosened() }
     }
 
     invariant every seen in 0..at {
@@ -41,7 +43,7 @@ pub fn opening_of(level: Level) -> Size? {
 pub spec fn is_opening(level: Level, at: Size) -> Bool {
   could_open(level, at) and every other, stamp in level.stamps {
     if is_in_first_region(level, other) {
-      stamp.is_loose() and (is_passing(level, other) or opens_as_well(level, at, other))
+      stamp.counts_as_loosened() and (is_passing(level, other) or opens_as_well(level, at, other))
     }
   }
 }

@@ -62,7 +62,7 @@ test "a note that clashes with the next chord, or is a quarter early, isn't push
   expect levels[0].stamps.all(stamp => stamp.push == 0) and levels.map(sketch).last() == skeleton
 }
 
-test "a closing note that comes an eighth before its chord is in the skeleton" {
+test "a last note that comes an eighth before its chord is in the skeleton" {
   expect soak(written("4/4 (G7) D4:4 F4:4 B3:4. (C+2) C4:1 r:8")).map(sketch)
     == ["D4 F4 B6 C16 r2", "D4 F4 B6 C18", "D8 B6 C18", "D14 C18"]
 }

@@ -2,7 +2,7 @@
 import ../music/tune { Tune }
 import ./backbone { backbone_of, has_backbone, is_backbone_of }
 import ./cadence { phrased }
-import ./grip { can_lift, grip_of, is_anchored, is_main, leader_of, loosest_grip }
+import ./grip { can_lift, grip_of, is_anchored, is_main, loosest_grip, main_note_of }
 import ./level { Level, fills, is_subset, no_note_overreaches, shares_out_gaps }
 import ./loosening { is_connected, is_opening, opening_of }
 import ./passing { connected_by, is_passing }
@@ -31,7 +31,7 @@ pub fn soak(tune: Tune) -> List<Level> {
   // Only a cadence keeps a loosened note in the backbone.
   claim every level in result {
     if level.is_backbone {
-      every stamp in level.stamps { not stamp.is_loose() }
+      every stamp in level.stamps { not stamp.counts_as_loosened() }
     }
   }
 
@@ -112,7 +112,7 @@ proof fn first_region_is_held(level: Level) {
 
   // If the main note can be lifted, a loosened one is the opening, or waits for a passing note.
   spec first = level.stamps[0].region
-  prove is_main(level, leader_of(level, 0))
+  prove is_main(level, main_note_of(level, 0))
   prove if opening_of(level) is some(at) {
     level.stamps[at].region == first and is_anchored(level, at)
   }
@@ -205,7 +205,7 @@ proof fn cadence_notes_go_on(deeper: Level, level: Level, dry: Level) {
 
 spec fn main_notes_stay(deeper: Level, level: Level) -> Bool {
   every at, stamp in level.stamps {
-    if is_main(level, at) and not is_passing(level, at) and not stamp.is_loose() {
+    if is_main(level, at) and not is_passing(level, at) and not stamp.counts_as_loosened() {
       deeper.has(stamp.id)
     }
   }
@@ -213,7 +213,7 @@ spec fn main_notes_stay(deeper: Level, level: Level) -> Bool {
 
 spec fn loosened_notes_leave(deeper: Level, level: Level) -> Bool {
   every at, stamp in level.stamps {
-    if stamp.is_loose() {
+    if stamp.counts_as_loosened() {
       deeper.has(stamp.id) == (is_opening(level, at) or is_connected(level, at))
     }
   }
@@ -222,7 +222,7 @@ spec fn loosened_notes_leave(deeper: Level, level: Level) -> Bool {
 spec fn is_skeleton(level: Level) -> Bool {
   every at, stamp in level.stamps {
     (stamp.note.is_glued or stamp.is_cadence_note() or is_main(level, at))
-      and (not stamp.is_loose() or is_opening(level, at))
+      and (not stamp.counts_as_loosened() or is_opening(level, at))
   }
 }
 

@@ -58,7 +58,7 @@ test "without glue, a skeleton has at most one note for each region" (
   expect Set.of(regions).size == regions.size
 }
 
-test "a closing note outlasts its downbeat, even if a rest stays after it" {
+test "the last note outlasts its downbeat, even if a rest stays after it" {
   ending = each("C4:4 r:4", "C4:4 r:4!", "C4:2 | r:1")
   expect sketches("4/4 (C) E4:2 {ending}").last()?.starts_with("C") == true
 }

@@ -6,7 +6,7 @@ import ./level { Level, Stamp }
 // stronger than one that leans on it, however long and accented that is.
 pub const chord_points = 8
 
-// This lets a closing note on a weak beat outlast the downbeat of its bar.
+// This lets the tune's last note outlast the downbeat of its bar, even from a weak beat.
 pub const ending_points = 4
 
 pub data Strength { length: Int, place: Int, chord: Int, ending: Int }

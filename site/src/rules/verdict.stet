@@ -2,7 +2,7 @@
 import ../music/rhythm { Bars, Length, Place }
 import ./backbone { head_of }
 import ./figure { Figure, figure_of, served_by }
-import ./grip { grip_of, leader_of }
+import ./grip { grip_of, main_note_of }
 import ./level { Level, Stamp }
 import ./loosening { waits_for_passing_note }
 import ./passing { is_passing }
@@ -113,8 +113,8 @@ fn story(level: Level, at: Size) -> Text {
   told = figure_story(level, at)
   if figure_of(level, at) is :rest | :passing | :outsider | :chord_note | :lesser { return told }
   if not yields_to_cadence(level, at) { return told }
-  leader = level.stamps[leader_of(level, at)]
-  "{told} The main note here is {name_of(leader)}, which {advantage_over(level, at)}"
+  main = level.stamps[main_note_of(level, at)]
+  "{told} The main note here is {name_of(main)}, which {advantage_over(level, at)}"
 }
 
 // Whether a cadence note is preferred to this one, whichever of them is the firmer.
@@ -123,7 +123,7 @@ fn yields_to_cadence(level: Level, at: Size) -> Bool {
 
   stamp = level.stamps[at]
   if stamp.note.is_glued or stamp.note.is_loosened or stamp.is_cadence_note() { return false }
-  level.stamps[leader_of(level, at)].is_cadence_note()
+  level.stamps[main_note_of(level, at)].is_cadence_note()
 }
 
 fn figure_story(level: Level, at: Size) -> Text {
@@ -162,10 +162,10 @@ fn figure_story(level: Level, at: Size) -> Text {
 // Ends a sentence that says why the region's main note was preferred to this one.
 fn advantage_over(level: Level, at: Size) -> Text {
   require at < level.stamps.size
-  proved require level.stamps[at].note.pitch is not none and leader_of(level, at) != at
+  proved require level.stamps[at].note.pitch is not none and main_note_of(level, at) != at
   proved require not level.stamps[at].note.is_loosened and not is_passing(level, at)
 
-  spec winner = leader_of(level, at)
+  spec winner = main_note_of(level, at)
   claim match result {
     "holds on more firmly here." => grip_of(level, winner) > grip_of(level, at)
     "holds on just as firmly and comes first." =>
@@ -178,16 +178,14 @@ fn advantage_over(level: Level, at: Size) -> Text {
 
   claim (result is "belongs to the cadence." | "closes the phrase.") == yields_to_cadence(level, at)
 
-  leader = leader_of(level, at)
+  main = main_note_of(level, at)
   if yields_to_cadence(level, at) {
-    has_cadence = level.stamps[leader].role?.cadence() is not none
+    has_cadence = level.stamps[main].role?.cadence() is not none
     return if has_cadence { "belongs to the cadence." } else { "closes the phrase." }
   }
 
-  if grip_of(level, leader) > grip_of(level, at) { return "holds on more firmly here." }
-  if level.stamps[leader].note.is_glued != level.stamps[at].note.is_glued {
-    return "has your glue."
-  }
+  if grip_of(level, main) > grip_of(level, at) { return "holds on more firmly here." }
+  if level.stamps[main].note.is_glued != level.stamps[at].note.is_glued { return "has your glue." }
 
   "holds on just as firmly and comes first."
 }
@@ -277,7 +275,7 @@ fn reasons(level: Level, at: Size) -> List<Reason> {
     found.push(Reason { label: "Ends the tune", points: strength.ending })
   }
 
-  if stamp.is_loose() {
+  if stamp.counts_as_loosened() {
     found.push(Reason { label: "You loosened it", points: -strength.total() })
   } else if is_passing(level, at) {
     found.push(Reason { label: "Merely passes", points: -strength.total() })

@@ -1,4 +1,4 @@
-// Sends and receives a tune, with its chords and its glue, in a link.
+// Sends and receives a link, which carries all that the notation holds of a tune.
 import browser
 import router
 import widgets/toasts

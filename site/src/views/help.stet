@@ -1,9 +1,9 @@
 import icons { Icon }
 import widgets/dialog
-import widgets/shortcuts
-import ../state/keys
+import widgets/shortcuts as shortcut_widgets
+import ../state/shortcuts
 
-pub view KeyHelp() {
+pub view ShortcutHelp() {
   var is_open = false
 
   <button
@@ -20,7 +20,7 @@ pub view KeyHelp() {
         <h2>"Keyboard shortcuts"</h2>
         <button class="end" on.click={@is_open = false}>"Close"</button>
       </div>
-      <shortcuts.Sheet commands={keys.commands}/>
+      <shortcut_widgets.Sheet commands={shortcuts.commands}/>
     </dialog.Dialog>
   }
 }

@@ -16,5 +16,5 @@ small { text-align: right }
 svg { width: 100%; height: 26px }
 rect { fill: var(--ink); stroke: #fdf8ea; vector-effect: non-scaling-stroke }
 
-.spelling { display: flex; flex-wrap: wrap; align-items: baseline; gap: 0 0.8rem; margin: 0.6rem 0.5rem 0 }
-.spelling b { color: #8f2730; font-size: 1.15rem; word-spacing: 0.15em }
+.degree-row { display: flex; flex-wrap: wrap; align-items: baseline; gap: 0 0.8rem; margin: 0.6rem 0.5rem 0 }
+.degree-row b { color: #8f2730; font-size: 1.15rem; word-spacing: 0.15em }

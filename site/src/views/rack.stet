@@ -1,5 +1,5 @@
 // Every level at once, one under another, as in an analysis on paper.
-import ../rules/backbone { spelled }
+import ../rules/backbone { degrees_by_phrase }
 import ../rules/level { Level }
 import ../state/desk
 import ./layout { Layout }
@@ -23,19 +23,19 @@ pub view Rack() {
         <small>"{level.stamps.size}"</small>
       </button>
     }
-    <Spelling/>
+    <DegreeRow/>
   </section>
 }
 
-view Spelling() {
+view DegreeRow() {
   key = desk.tune.key else return
-  degrees = spelled(desk.levels[desk.deepest], key)
+  degrees = degrees_by_phrase(desk.levels[desk.deepest], key)
 
   if degrees.is_empty() { return }
 
   name = if desk.deepest > desk.skeleton_at { "backbone" } else { "skeleton" }
 
-  <p class="spelling"><span>"The {name} in {key.label()}:"</span><b>{degrees}</b></p>
+  <p class="degree-row"><span>"The {name} in {key.label()}:"</span><b>{degrees}</b></p>
 }
 
 view Outline(level: Level, layout: Layout) {

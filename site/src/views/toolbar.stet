@@ -1,7 +1,7 @@
 import icons { Icon }
 import ../state/drawer
 import ../state/mail
-import ./help { KeyHelp }
+import ./help { ShortcutHelp }
 import ../music/samples { Choice }
 import ../state/desk
 
@@ -32,6 +32,6 @@ pub view Toolbar() {
     >
       <Icon name={icons.link}/>
     </button>
-    <KeyHelp/>
+    <ShortcutHelp/>
   </div>
 }

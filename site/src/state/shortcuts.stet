@@ -1,4 +1,4 @@
-// Keyboard shortcuts.
+// What each key of the computer's keyboard does.
 import widgets/shortcuts { Command }
 import ../music/pitch { Letter }
 import ../music/rhythm { Length }
