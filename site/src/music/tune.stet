@@ -15,6 +15,11 @@ pub data Note {
   is_marked: Bool = false,
 } where (pitch is not none or not (is_marked or is_loosened)) and not (is_glued and is_loosened)
 
+// Where no chord has been entered, there's nothing to clash with.
+pub fn Note.clashes_with(self, chord: Chord?) -> Bool {
+  chord is some(it) and @pitch is some(pitch) and not it.has(pitch)
+}
+
 // Quarter notes a minute.
 pub type Tempo = Int where 40 <= it <= 180
 
@@ -56,17 +61,19 @@ pub fn Tune.chord_at(self, tick: Int) -> Chord? {
   @chords.get(try @latest_change(tick))
 }
 
-// Leaves out each chord that sounds like the one before it.
-pub fn Tune.without_repeated_chords(self) -> Tune {
-  claim identical(result, Tune { ..self, chords: result.chords })
+// Chords in a row that sound alike are one harmony, which begins with the first of them.
+pub data Harmony { start: Int, chord: Chord }
 
-  var chords = Map<Int, Chord>(), previous: Chord? = none
-  for (start, chord) in @chords.map((start, chord) => (start, chord)).sorted_by(it => it.0) {
-    if previous?.sounds_like(chord) != true { chords[start] = chord }
-    previous = chord
+// They're in order, and each lasts until the next.
+pub fn Tune.harmonies(self) -> List<Harmony> {
+  claim every harmony in result { @chords.get(harmony.start) == harmony.chord }
+
+  var harmonies = List<Harmony>()
+  for next in @chords.map((start, chord) => Harmony { start, chord }).sorted_by(it => it.start) {
+    if harmonies.last()?.chord.sounds_like(next.chord) != true { harmonies.push(next) }
   }
 
-  Tune { ..self, chords }
+  harmonies
 }
 
 // Bar lines and chord changes cut a tune into regions. Returns where the one with `tick` begins.

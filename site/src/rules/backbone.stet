@@ -19,7 +19,7 @@ pub fn backbone_of(tune: Tune, skeleton: Level) -> Level? {
     stamp.note.is_glued or stamp.is_cadence_note() or head_of(skeleton, stamp.phrase) == at
   })
 
-  if stays.has(false) { skeleton.keeping_as_backbone(stays, tune) } else { none }
+  if stays.has(false) { skeleton.keeping_as_backbone(stays) } else { none }
 }
 
 pub spec fn has_backbone(tune: Tune, skeleton: Level) -> Bool {

@@ -3,9 +3,8 @@ import ../music/chord { Chord }
 import ../music/pitch { Name }
 import ../music/scale { Key }
 import ../music/step { step_between }
-import ../music/tune { Tune }
-import ./level { Level, Stamp, no_note_overreaches }
-import ./strength { clashes, strength_of }
+import ../music/tune { Harmony, Note, Tune }
+import ./placement { Placement }
 
 pub table Cadence | title: Str            | in_prose: Str {
   half            | "Half"                | "a half cadence"
@@ -25,79 +24,65 @@ pub fn Role.cadence(self) -> Cadence? {
   }
 }
 
-// The tune as it was written, with its phrases and its cadence notes.
-pub fn phrased(tune: Tune) -> Level {
-  spec written = Level.dry(tune).stamps
-  claim result.ticks == tune.ticks() and result.bars == tune.bars and not result.is_backbone
-  claim result.key == tune.key
-  claim result.stamps.size == written.size and no_note_overreaches(result)
-  claim every at, stamp in result.stamps {
-    points = strength_of(Level.dry(tune), at).total()
-    stamp == Stamp { ..written[at], phrase: stamp.phrase, role: stamp.role, dry_points: points }
-  }
+// Each note's role, if it has one. None does in a tune with no key.
+pub fn roles_in(tune: Tune, notes: [Placement]) -> List<Role?> {
+  claim result.size == notes.size
+  claim every at, role in result { suits(role, tune, at, notes[at].note, notes[at].chord) }
 
-  claim every at, stamp in result.stamps {
-    if tune.key is none { stamp.role is none } else { suits(stamp.role, tune, at, stamp) }
-  }
-
-  dry = Level.dry(tune).with_dry_points()
-  key = tune.key else return dry
-
-  // A chord that's written again begins a new region, but it's still one chord in a cadence.
-  dry.with_roles(roles_in(tune.without_repeated_chords(), key, dry))
-}
-
-// Just the marked notes and the last one close phrases, and an approach note is in its chord.
-spec fn suits(role: Role?, tune: Tune, at: Size, stamp: Stamp) -> Bool {
-  closes = stamp.note.is_marked or tune.last_note() == at
-  match role {
-    some(:closing(_)) => closes
-    some(:approach(_)) => not closes and stamp.note.pitch is not none and not clashes(stamp)
-    none => not closes
-  }
-}
-
-fn roles_in(tune: Tune, key: Key, dry: Level) -> List<Role?> {
-  claim result.size == dry.stamps.size
-  claim every at, role in result { suits(role, tune, at, dry.stamps[at]) }
-
+  key = tune.key else return notes.map(_ => none)
+  (harmonies, last) = (tune.harmonies(), tune.last_note())
   var roles = List<Role?>(), first: Size = 0
-  last = tune.last_note()
-  for at, stamp in dry.stamps {
+  for at, placement in notes {
     invariant roles.size == at and first <= at
 
     // An approach note is taken from the open phrase, so it never overwrites another role.
-    invariant every seen, role in roles { suits(role, tune, seen, dry.stamps[seen]) }
+    invariant every seen, role in roles {
+      suits(role, tune, seen, notes[seen].note, notes[seen].chord)
+    }
+
     invariant every seen in first..at { roles[seen] is none }
 
-    if not stamp.note.is_marked and last != at {
+    if not placement.note.is_marked and last != at {
       roles.push(none)
       continue
     }
 
-    ending = ending_of(tune, key, dry, first, at)
-    if ending is some((cadence, some(approach))) { roles[approach] = Role.approach(cadence) }
-    roles.push(Role.closing(ending.map(it => it.0)))
+    found = cadence_of(key, harmonies, notes[first..at], placement)
+    if found is some((cadence, some(approach))) { roles[first + approach] = Role.approach(cadence) }
+    roles.push(Role.closing(found.map(it => it.0)))
     first = at + 1
   }
 
   roles
 }
 
-// The cadence of the phrase that runs from `first` to `closing`, and any approach note.
-fn ending_of(tune: Tune, key: Key, dry: Level, first: Size, closing: Size) -> (Cadence, Size?)? {
-  require first <= closing < dry.stamps.size
-  claim if result is some((_, some(at))) {
-    first <= at < closing and dry.stamps[at].note.pitch is not none and not clashes(dry.stamps[at])
+// With a key, just the marked notes and the last one close phrases, and an approach note is in its
+// chord.
+pub spec fn suits(role: Role?, tune: Tune, at: Size, note: Note, chord: Chord?) -> Bool {
+  if tune.key is none { return role is none }
+  closes = note.is_marked or tune.last_note() == at
+  match role {
+    some(:closing(_)) => closes
+    some(:approach(_)) => not closes and note.pitch is not none and not note.clashes_with(chord)
+    none => not closes
   }
+}
 
-  stamp = dry.stamps[closing]
-  goal = try stamp.chord
+// A phrase's cadence, and the position of any approach note among those `before` its closing note.
+fn cadence_of(
+  key: Key,
+  harmonies: [Harmony],
+  before: [Placement],
+  closing: Placement,
+) -> (Cadence, Size?)? {
+  claim if result is some((_, some(at))) { at < before.size and fits_its_chord(before[at]) }
+
+  goal = try closing.chord
   if is_dominant(key, goal) { return (:half, none) }
-  change = try stamp.chord_start(tune)
-  earlier = try tune.latest_change(try change.checked_sub(1))
-  cadence = try cadence_between(key, try tune.chords.get(earlier), goal, try stamp.note.pitch?.name)
-  (cadence, try approach_to(tune, dry, first, closing, earlier))
+  at = try harmonies.find_last_where(harmony => harmony.start <= closing.region)
+  earlier = try harmonies.get(at - 1)
+  cadence = try cadence_between(key, earlier.chord, goal, try closing.note.pitch?.name)
+  (cadence, try approach_to(key, before, closing, earlier.start, harmonies[at].start))
 }
 
 fn cadence_between(key: Key, earlier: Chord, goal: Chord, melody: Name) -> Cadence? {
@@ -118,33 +103,32 @@ fn is_dominant(key: Key, chord: Chord) -> Bool {
   is_on(5, key, chord.root) and chord.quality is :major | :dominant
 }
 
-// The best of the phrase's notes that are judged by the chord that begins at `earlier`, and fit it.
-fn approach_to(tune: Tune, dry: Level, first: Size, closing: Size, earlier: Int) -> Size? {
-  require first <= closing < dry.stamps.size
-  claim if result is some(at) {
-    first <= at < closing and can_approach(tune, dry.stamps[at], earlier)
-  }
+// The best of the notes that are judged by the harmony that lasts `from` one tick `to` another, and
+// fit it.
+fn approach_to(key: Key, before: [Placement], closing: Placement, from: Int, to: Int) -> Size? {
+  claim if result is some(at) { at < before.size and fits_its_chord(before[at]) }
 
   var best: Size? = none
-  for at in first..closing {
-    if not can_approach(tune, dry.stamps[at], earlier) { continue }
-    if best is some(it) and merit(dry, at, closing) <= merit(dry, it, closing) { continue }
+  for at, rival in before {
+    if not (from <= rival.region < to and fits_its_chord(rival)) { continue }
+    if best is some(it) and merit(key, rival, closing) <= merit(key, before[it], closing) {
+      continue
+    }
+
     best = at
   }
 
   best
 }
 
-fn can_approach(tune: Tune, stamp: Stamp, earlier: Int) -> Bool {
-  stamp.note.pitch is not none and not clashes(stamp) and stamp.chord_start(tune) == earlier
+fn fits_its_chord(placement: Placement) -> Bool {
+  placement.note.pitch is not none and not placement.note.clashes_with(placement.chord)
 }
 
 // What's preferred in an approach note, most important first.
-fn merit(dry: Level, at: Size, closing: Size) -> (Int, Bool, Bool, Int) {
-  stamp = dry.stamps[at]
-  is_step = stamp.note.pitch is some(from)
-    and dry.stamps[closing].note.pitch is some(to)
-    and step_between(from, to, dry.key) is not none
-  bar = dry.bars.number_at(stamp.judged_start())
-  (bar, stamp.note.is_glued, is_step, strength_of(dry, at).total())
+fn merit(key: Key, approach: Placement, closing: Placement) -> (Int, Bool, Bool, Int) {
+  is_step = approach.note.pitch is some(from)
+    and closing.note.pitch is some(to)
+    and step_between(from, to, key) is not none
+  (approach.bar, approach.note.is_glued, is_step, approach.points)
 }

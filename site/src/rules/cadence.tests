@@ -1,10 +1,11 @@
 import random
 import ../music/notation { written }
 import ./helpers { all_names, punctuate }
+import ./level { Level }
 
 // Each cadence note's number as the page counts them, and after a closing note's, its cadence.
 fn endings(text: Str) -> Text {
-  stamps = phrased(written("4/4 key=C {text}")).stamps
+  stamps = Level.dry(written("4/4 key=C {text}")).stamps
   found = stamps.filter_map(stamp => match try stamp.role {
     :approach(_) => some("{stamp.id + 1} to")
     :closing(cadence) => some("{stamp.id + 1} {cadence?.name else "none"}")
@@ -80,15 +81,15 @@ test "writing the same chord again on a bar line changes no cadence and no caden
   var approaches = 0
   for seed in 0..1500 {
     tune = punctuate(seed)
-    roles = phrased(tune).stamps.map(stamp => stamp.role)
-    expect phrased(restate_some(tune, seed)).stamps.map(stamp => stamp.role) == roles
+    roles = Level.dry(tune).stamps.map(stamp => stamp.role)
+    expect Level.dry(restate_some(tune, seed)).stamps.map(stamp => stamp.role) == roles
     approaches += roles.count(role => role is some(:approach(_)))
   }
 
   expect approaches > 200
 }
 
-expect phrased(written("4/4 (G) D4:1; (C) C4:1")).stamps.all(stamp => stamp.role is none)
+expect Level.dry(written("4/4 (G) D4:1; (C) C4:1")).stamps.all(stamp => stamp.role is none)
 
-expect phrased(written("4/4 key=C C4:4 D4:4; r:4 E4:4 r:4")).stamps.map(it => it.phrase)
+expect Level.dry(written("4/4 key=C C4:4 D4:4; r:4 E4:4 r:4")).stamps.map(it => it.phrase)
   == [0, 0, 1, 1, 2]

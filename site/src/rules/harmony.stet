@@ -1,5 +1,6 @@
 import ../music/tune { Tune }
 import ./level { Level, Stamp }
+import ./placement { placements_in }
 
 // A chord washes out once every note that was written over it has left. The chord before it then
 // holds on, along with the note that has covered the gap.
@@ -22,10 +23,10 @@ pub fn without_washed_chords(tune: Tune, level: Level) -> Tune {
       == any stamp in dry { level.has(stamp.id) and sounds_over(tune, stamp, start) }
   }
 
-  stuck = Level.dry(tune).stamps.filter(stamp => level.has(stamp.id))
+  stuck = placements_in(tune).filter(placement => level.has(placement.id))
 
   // Each of these runs from the start of a note's first chord to the end of that note.
-  spans = stuck.map(stamp => (tune.latest_change(stamp.start) else stamp.start, stamp.end))
+  spans = stuck.map(it => (tune.latest_change(it.start) else it.start, it.end))
   var washed = tune
   washed.chords.retain((start, _) => spans.any(((from, to)) => from <= start < to))
   washed

@@ -3,8 +3,9 @@ import ../music/chord { Chord }
 import ../music/rhythm { Bars }
 import ../music/scale { Key }
 import ../music/tune { Note, Tune, regions_are_in_order }
-import ./cadence { Role }
-import ./pushing { Push, is_pushed_to, pushed }
+import ./cadence { Role, roles_in, suits }
+import ./placement { Placement, placements_in }
+import ./pushing { Push, is_pushed_to }
 import ./strength { strength_of }
 
 // A note on the envelope. Its id is its position in the written tune. Its chord and its region are
@@ -14,12 +15,14 @@ pub data Stamp {
   key id: Size,
   note: Note,
   chord: Chord?,
+  chord_start: Int?,
   region: Int,
-  push: Push = 0,
+  push: Push,
   // How many phrases have closed before it.
-  phrase: Int = 0,
-  role: Role? = none,
-  dry_points: Int = 0,
+  phrase: Int,
+  role: Role?,
+  // Its points in the dry level, before it can grow.
+  dry_points: Int,
   start: Int,
   end: Int,
 }
@@ -35,9 +38,6 @@ pub fn Stamp.is_closing(self) -> Bool { @role is some(:closing(_)) }
 
 // Where it's judged to begin. It's drawn and heard from `start`.
 pub fn Stamp.judged_start(self) -> Int { @start + @push }
-
-// Where the chord that it's judged by begins.
-pub fn Stamp.chord_start(self, tune: Tune) -> Int? { tune.latest_change(@region) }
 
 // Whether this differs from `earlier` only in its time, and has at least all that it had.
 pub spec fn Stamp.extends(self, earlier: Stamp) -> Bool {
@@ -86,7 +86,7 @@ pub spec fn no_note_overreaches(level: Level) -> Bool {
   }
 }
 
-// The tune as it was written, before its phrases have been found.
+// The tune as it was written, before any water has reached it.
 pub fn Level.dry(tune: Tune) -> Level {
   claim result.ticks == tune.ticks() and result.stamps.size == tune.notes.size
   claim every i, stamp in result.stamps {
@@ -94,69 +94,43 @@ pub fn Level.dry(tune: Tune) -> Level {
   }
 
   claim result.bars == tune.bars and result.key == tune.key and no_note_overreaches(result)
-  claim not result.is_backbone and every stamp in result.stamps { stamp.role is none }
+  claim not result.is_backbone
   claim every stamp in result.stamps {
     stamp.chord == tune.chord_at(stamp.judged_start())
+      and stamp.chord_start == tune.latest_change(stamp.judged_start())
       and stamp.region == tune.region_at(stamp.judged_start())
   }
 
   claim every stamp in result.stamps {
     every point in stamp.start + 1..stamp.end {
-      (stamp.judged_start() == point) == is_pushed_to(tune, stamp, point)
+      (stamp.judged_start() == point) == is_pushed_to(tune, stamp.id, stamp.start, point)
     }
   }
 
-  var stamps = List<Stamp>(), start = 0
-  for id, note in tune.notes {
-    invariant fills(stamps, start) and stamps.size == id
-    invariant every i, earlier in stamps { earlier.id == i and earlier.end <= start }
+  claim every at, stamp in result.stamps { stamp.dry_points == strength_of(result, at).total() }
+  claim every at, stamp in result.stamps { suits(stamp.role, tune, at, stamp.note, stamp.chord) }
 
-    end = start + note.length.ticks
-    (chord, region) = (tune.chord_at(start), tune.region_at(start))
-    prove every earlier in stamps { earlier.region <= region } by {
-      regions_are_in_order(tune, earlier.judged_start(), start)
+  placements = placements_in(tune)
+  roles = roles_in(tune, placements)
+  stamps = List.filled_by(placements.size, id => {
+    Placement { note, chord, chord_start, region, push, points, start, end, .. } = placements[id]
+    (role, phrase) = (roles[id], roles[..id].count(it => it is some(:closing(_))))
+    Stamp {
+      id,
+      note,
+      chord,
+      chord_start,
+      region,
+      push,
+      phrase,
+      role,
+      dry_points: points,
+      start,
+      end,
     }
-
-    written = Stamp { id, note, chord, region, start, end }
-    stamps.push(pushed(tune, written) else written)
-    start = end
-  }
-
-  Level { stamps, ticks: start, bars: tune.bars, key: tune.key }
-}
-
-// Has each stamp remember its present points, before it can grow.
-pub fn Level.with_dry_points(self) -> Level {
-  claim result.ticks == @ticks and result.bars == @bars and not result.is_backbone
-  claim result.key == @key
-  claim result.stamps.size == @stamps.size
-  claim every at, stamp in result.stamps {
-    stamp == Stamp { ..@stamps[at], dry_points: strength_of(self, at).total() }
-  }
-
-  stamps = List.filled_by(@stamps.size, at => {
-    Stamp { ..@stamps[at], dry_points: strength_of(self, at).total() }
   })
 
-  Level { stamps, ticks: @ticks, bars: @bars, key: @key }
-}
-
-// Gives each stamp its role, and the number of its phrase.
-pub fn Level.with_roles(self, roles: [Role?]) -> Level {
-  require roles.size == @stamps.size
-  claim result.ticks == @ticks and result.bars == @bars and not result.is_backbone
-  claim result.key == @key
-  claim result.stamps.size == @stamps.size
-  claim every at, stamp in result.stamps {
-    stamp == Stamp { ..@stamps[at], phrase: stamp.phrase, role: roles[at] }
-  }
-
-  stamps = List.filled_by(@stamps.size, at => {
-    phrase = roles[..at].count(role => role is some(:closing(_)))
-    Stamp { ..@stamps[at], phrase, role: roles[at] }
-  })
-
-  Level { stamps, ticks: @ticks, bars: @bars, key: @key }
+  Level { stamps, ticks: tune.ticks(), bars: tune.bars, key: tune.key }
 }
 
 pub fn Level.has(self, id: Int) -> Bool { @stamps.any(stamp => stamp.id == id) }
@@ -190,7 +164,7 @@ pub fn Level.keeping(self, stays: [Bool]) -> Level {
 }
 
 // The same for the last rise, where a stamp reaches back to its chord's start and not its region's.
-pub fn Level.keeping_as_backbone(self, stays: [Bool], tune: Tune) -> Level {
+pub fn Level.keeping_as_backbone(self, stays: [Bool]) -> Level {
   require stays.size == @stamps.size and stays.has(true)
   claim result.ticks == @ticks and result.bars == @bars and result.is_backbone
   claim result.key == @key
@@ -198,7 +172,7 @@ pub fn Level.keeping_as_backbone(self, stays: [Bool], tune: Tune) -> Level {
   claim is_subset(result, self)
 
   kept = pick(@stamps, stays)
-  stamps = lengthen(kept, kept.map(stamp => stamp.chord_start(tune) else 0), @ticks)
+  stamps = lengthen(kept, kept.map(stamp => stamp.chord_start else 0), @ticks)
   Level { stamps, ticks: @ticks, bars: @bars, key: @key, is_backbone: true }
 }
 

@@ -1,7 +1,6 @@
 // Soaks a tune as far as it goes. The rules that the page promises are claimed here.
 import ../music/tune { Tune }
 import ./backbone { backbone_of, has_backbone, is_backbone_of }
-import ./cadence { phrased }
 import ./grip { can_lift, grip_of, is_anchored, is_main, loosest_grip, main_note_of }
 import ./level { Level, fills, is_subset, no_note_overreaches, shares_out_gaps }
 import ./loosening { is_connected, is_opening, opening_of }
@@ -55,7 +54,7 @@ pub fn skeleton_depth(levels: [Level]) -> Size {
 }
 
 fn soak_to_skeleton(tune: Tune) -> List<Level> {
-  claim result.size > 0 and result[0] == phrased(tune)
+  claim result.size > 0 and result[0] == Level.dry(tune)
   claim every level in result { fills(level.stamps, tune.ticks()) }
   claim every level in result { level.key == tune.key }
   claim every level in result { no_note_overreaches(level) }
@@ -67,7 +66,7 @@ fn soak_to_skeleton(tune: Tune) -> List<Level> {
   claim terminates
   claim never panics
 
-  var levels: List<Level> = [phrased(tune)]
+  var levels: List<Level> = [Level.dry(tune)]
   loop {
     decreases levels[levels.size - 1].stamps.size
 

@@ -11,6 +11,15 @@ pub const ending_points = 4
 
 pub data Strength { length: Int, place: Int, chord: Int, ending: Int }
 
+pub fn Strength.new(ticks: Int, place: Place, is_clashing: Bool, is_last: Bool) -> Strength {
+  Strength {
+    length: length_points(ticks),
+    place: place_points(place),
+    chord: if is_clashing { 0 } else { chord_points },
+    ending: if is_last { ending_points } else { 0 },
+  }
+}
+
 pub fn Strength.total(self) -> Int { @length + @place + @chord + @ending }
 
 pub table length_points(ticks: Int) -> Int {
@@ -28,10 +37,7 @@ pub table place_points(place: Place) -> Int {
   :between  => 1
 }
 
-// Where no chord has been entered, there's nothing to clash with.
-pub fn clashes(stamp: Stamp) -> Bool {
-  stamp.chord is some(chord) and stamp.note.pitch is some(pitch) and not chord.has(pitch)
-}
+pub fn clashes(stamp: Stamp) -> Bool { stamp.note.clashes_with(stamp.chord) }
 
 // Whether this is the last note that's heard, whatever rests come after it.
 fn ends_tune(level: Level, at: Size) -> Bool {
@@ -43,12 +49,8 @@ pub fn strength_of(level: Level, at: Size) -> Strength {
   require at < level.stamps.size
 
   stamp = level.stamps[at]
-  Strength {
-    length: length_points(stamp.ticks()),
-    place: place_points(level.bars.place_at(stamp.judged_start())),
-    chord: if clashes(stamp) { 0 } else { chord_points },
-    ending: if ends_tune(level, at) { ending_points } else { 0 },
-  }
+  place = level.bars.place_at(stamp.judged_start())
+  Strength(stamp.ticks(), place, clashes(stamp), ends_tune(level, at))
 }
 
 // However the points are tuned, a note never loses any by growing.
