@@ -1,15 +1,14 @@
 // The rise after the skeleton, which leaves each phrase just its head and its cadence.
 import ../music/scale { Key }
-import ../music/tune { Tune }
 import ./grip { grip_of }
 import ./level { Level, Stamp, is_subset }
 
 // Returns none if there's no key, or if the rise would lift nothing or leave no note.
-pub fn backbone_of(tune: Tune, skeleton: Level) -> Level? {
-  claim (result is not none) == has_backbone(tune, skeleton)
+pub fn backbone_of(skeleton: Level) -> Level? {
+  claim (result is not none) == has_backbone(skeleton)
   claim if result is some(backbone) { is_backbone_of(backbone, skeleton) }
 
-  if tune.key is none { return none }
+  if skeleton.key is none { return none }
   if skeleton.stamps.all(stamp => stamp.note.pitch is none or stamp.counts_as_loosened()) {
     return none
   }
@@ -19,11 +18,11 @@ pub fn backbone_of(tune: Tune, skeleton: Level) -> Level? {
     stamp.note.is_glued or stamp.is_cadence_note() or head_of(skeleton, stamp.phrase) == at
   })
 
-  if stays.has(false) { skeleton.keeping_as_backbone(stays) } else { none }
+  if stays.has(false) { skeleton.keeping(stays, is_backbone: true) } else { none }
 }
 
-pub spec fn has_backbone(tune: Tune, skeleton: Level) -> Bool {
-  tune.key is not none
+pub spec fn has_backbone(skeleton: Level) -> Bool {
+  skeleton.key is not none
     and any at in 0..skeleton.stamps.size { not belongs(skeleton, at) }
     and any at, stamp in skeleton.stamps { belongs(skeleton, at) and stamp.note.pitch is not none }
 }

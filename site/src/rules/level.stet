@@ -142,38 +142,25 @@ pub fn Level.stamp_at(self, tick: Int) -> Stamp? {
   @stamps.first_where(stamp => stamp.start <= tick < stamp.end)
 }
 
-// Keeps the stamps whose positions are marked in `stays`, and lengthens them to cover the gaps.
-pub fn Level.keeping(self, stays: [Bool]) -> Level {
+// Keeps the stamps whose positions are marked in `stays`, and lengthens them to cover the gaps. A
+// stamp reaches back to its region's start, or in a backbone to its chord's.
+pub fn Level.keeping(self, stays: [Bool], is_backbone: Bool = false) -> Level {
   require stays.size == @stamps.size and stays.has(true)
-  claim result.ticks == @ticks and result.bars == @bars and not result.is_backbone
-  claim result.key == @key
+  claim result.ticks == @ticks and result.bars == @bars and result.key == @key
+  claim result.is_backbone == is_backbone
   claim result.stamps.size == stays.count(it => it)
   claim every i, stamp in @stamps { result.has(stamp.id) == stays[i] }
-  claim every stamp in result.stamps {
-    any earlier in @stamps { stamp.extends(earlier) }
-  }
-
-  claim shares_out_gaps(result.stamps, @stamps)
+  claim is_subset(result, self)
+  claim is_backbone or shares_out_gaps(result.stamps, @stamps)
 
   spec keeps_first_region = any i, stamp in @stamps { stays[i] and stamp.region <= 0 }
-  claim if no_note_overreaches(self) and keeps_first_region { no_note_overreaches(result) }
+  claim if not is_backbone and no_note_overreaches(self) and keeps_first_region {
+    no_note_overreaches(result)
+  }
 
   kept = pick(@stamps, stays)
-  stamps = lengthen(kept, kept.map(stamp => stamp.region), @ticks)
-  Level { stamps, ticks: @ticks, bars: @bars, key: @key }
-}
-
-// The same for the last rise, where a stamp reaches back to its chord's start and not its region's.
-pub fn Level.keeping_as_backbone(self, stays: [Bool]) -> Level {
-  require stays.size == @stamps.size and stays.has(true)
-  claim result.ticks == @ticks and result.bars == @bars and result.is_backbone
-  claim result.key == @key
-  claim every i, stamp in @stamps { result.has(stamp.id) == stays[i] }
-  claim is_subset(result, self)
-
-  kept = pick(@stamps, stays)
-  stamps = lengthen(kept, kept.map(stamp => stamp.chord_start else 0), @ticks)
-  Level { stamps, ticks: @ticks, bars: @bars, key: @key, is_backbone: true }
+  homes = kept.map(stamp => if is_backbone { stamp.chord_start else 0 } else { stamp.region })
+  Level { ..self, stamps: lengthen(kept, homes, @ticks), is_backbone }
 }
 
 pub spec fn is_subset(deeper: Level, level: Level) -> Bool {

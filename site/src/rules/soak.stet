@@ -10,7 +10,7 @@ import ./passing { connected_by, is_passing }
 pub fn soak(tune: Tune) -> List<Level> {
   spec upper = soak_to_skeleton(tune)
   spec skeleton = upper[upper.size - 1]
-  claim result.size == upper.size + if has_backbone(tune, skeleton) { 1 } else { 0 }
+  claim result.size == upper.size + if has_backbone(skeleton) { 1 } else { 0 }
   claim every depth, level in result {
     if depth < upper.size { level == upper[depth] } else { is_backbone_of(level, skeleton) }
   }
@@ -38,7 +38,7 @@ pub fn soak(tune: Tune) -> List<Level> {
   claim never panics
 
   var levels = soak_to_skeleton(tune)
-  if backbone_of(tune, levels[levels.size - 1]) is some(backbone) {
+  if backbone_of(levels[levels.size - 1]) is some(backbone) {
     proof cadence_notes_go_on(backbone, levels[levels.size - 1], levels[0])
     levels.push(backbone)
   }
