@@ -29,6 +29,9 @@ pub data Stamp {
 
 pub fn Stamp.ticks(self) -> Int { @end - @start }
 
+// What a sentence calls it.
+pub fn Stamp.name(self) -> Text { @note.pitch?.label() else "a rest" }
+
 pub fn Stamp.is_cadence_note(self) -> Bool { @role is not none }
 
 // Loosening does nothing to a cadence note.
@@ -134,6 +137,9 @@ pub fn Level.dry(tune: Tune) -> Level {
 }
 
 pub fn Level.has(self, id: Int) -> Bool { @stamps.any(stamp => stamp.id == id) }
+
+// Where the stamp with this id is in `stamps`. It's none once that has floated off.
+pub fn Level.position_of(self, id: Int) -> Size? { @stamps.find_where(stamp => stamp.id == id) }
 
 pub fn Level.stamp_at(self, tick: Int) -> Stamp? {
   claim (result is not none) == (0 <= tick < @ticks)

@@ -1,15 +1,13 @@
 // Puts the judgment of one stamp into words.
-import ../music/rhythm { Bars, Length, Place }
+import ../music/rhythm { Bars }
 import ./backbone { head_of }
 import ./figure { Figure, figure_of, served_by }
 import ./grip { grip_of, main_note_of }
 import ./level { Level, Stamp }
 import ./loosening { waits_for_passing_note }
 import ./passing { is_passing }
+import ./reasons { Reason, place_label, reasons }
 import ./soak { skeleton_depth }
-import ./strength { clashes, strength_of }
-
-pub data Reason { key label: Text, points: Int }
 
 pub data Verdict {
   // The level that the story and the points describe.
@@ -58,7 +56,7 @@ pub fn verdict_on(levels: [Level], depth: Int, id: Int) -> Verdict? {
   last_stuck = try levels.find_last_where(level => level.has(id))
   judged_depth = min(min(depth, skeleton_depth(levels)), last_stuck)
   level = levels[judged_depth]
-  at = try level.stamps.find_where(stamp => stamp.id == id)
+  at = try level.position_of(id)
   written = levels[0].stamps[id]
   Verdict {
     depth: judged_depth,
@@ -77,8 +75,6 @@ pub fn verdict_on(levels: [Level], depth: Int, id: Int) -> Verdict? {
 spec fn is_gone_after(levels: [Level], depth: Size, id: Int) -> Bool {
   every deeper in depth + 1..levels.size { not levels[deeper].has(id) }
 }
-
-fn name_of(stamp: Stamp) -> Text { stamp.note.pitch?.label() else "a rest" }
 
 fn whereabouts(bars: Bars, written: Stamp) -> Text {
   bar = bars.number_at(written.judged_start())
@@ -114,7 +110,7 @@ fn story(level: Level, at: Size) -> Text {
   if figure_of(level, at) is :rest | :passing | :outsider | :chord_note | :lesser { return told }
   if not yields_to_cadence(level, at) { return told }
   main = level.stamps[main_note_of(level, at)]
-  "{told} The main note here is {name_of(main)}, which {advantage_over(level, at)}"
+  "{told} The main note here is {main.name()}, which {advantage_over(level, at)}"
 }
 
 // Whether a cadence note is preferred to this one, whichever of them is the firmer.
@@ -133,7 +129,7 @@ fn figure_story(level: Level, at: Size) -> Text {
   }
 
   stamp = level.stamps[at]
-  served = served_by(level, at).map(other => name_of(level.stamps[other]))
+  served = served_by(level, at).map(other => level.stamps[other].name())
   chord = "the {stamp.chord?.label() else ""} chord"
   cadence = stamp.role?.cadence()?.in_prose else "no cadence"
   match figure_of(level, at) {
@@ -223,14 +219,13 @@ fn fate(levels: [Level], depth: Int, last_stuck: Size, written: Stamp) -> Text {
 
   if depth <= last_stuck { return "It will float off {rise}.{cause}" }
   cover = levels[depth].stamp_at(written.judged_start()) else panic("a level has no gaps")
-  "It floated off {rise}, and {name_of(cover)} has taken its place.{cause}"
+  "It floated off {rise}, and {cover.name()} has taken its place.{cause}"
 }
 
 // Explains why a loosened note outlasted the rises from the `earlier` levels.
 fn why_no_sooner(earlier: [Level], written: Stamp) -> Text {
   has_waited = written.note.is_loosened and earlier.any(level => {
-    level.stamps.find_where(stamp => stamp.id == written.id) is some(at)
-      and waits_for_passing_note(level, at)
+    level.position_of(written.id) is some(at) and waits_for_passing_note(level, at)
   })
 
   if not has_waited { return "" }
@@ -244,80 +239,12 @@ fn why_not_in_backbone(skeleton: Level, written: Stamp) -> Text {
 
   if written.note.pitch is not none
       and head_of(skeleton, written.phrase) is some(head)
-      and skeleton.stamps.find_where(stamp => stamp.id == written.id) is some(at) {
-    rival =
-      "{name_of(skeleton.stamps[head])} in {whereabouts(skeleton.bars, skeleton.stamps[head])}"
+      and skeleton.position_of(written.id) is some(at) {
+    rival = "{skeleton.stamps[head].name()} in {whereabouts(skeleton.bars, skeleton.stamps[head])}"
     is_tie = grip_of(skeleton, head) == grip_of(skeleton, at)
     edge = if is_tie { "is just as firm and comes first" } else { "is firmer" }
     return "It's part of the skeleton, but it's neither a cadence note nor its phrase's head, since {rival} {edge}."
   }
 
   "It's part of the skeleton, but only glue keeps a rest any longer."
-}
-
-fn reasons(level: Level, at: Size) -> List<Reason> {
-  require at < level.stamps.size
-  claim result.sum(reason => reason.points) == grip_of(level, at)
-
-  stamp = level.stamps[at]
-  if stamp.note.pitch is none { return [Reason { label: "Is silent", points: 1 }] }
-  strength = strength_of(level, at)
-  var found: List<Reason> = [
-    Reason { label: length_label(stamp), points: strength.length },
-    Reason {
-      label: place_label(level.bars.place_at(stamp.judged_start())),
-      points: strength.place,
-    },
-    Reason { label: chord_label(stamp), points: strength.chord },
-  ]
-
-  if strength.ending > 0 {
-    found.push(Reason { label: "Ends the tune", points: strength.ending })
-  }
-
-  if stamp.counts_as_loosened() {
-    found.push(Reason { label: "You loosened it", points: -strength.total() })
-  } else if is_passing(level, at) {
-    found.push(Reason { label: "Merely passes", points: -strength.total() })
-  }
-
-  found
-}
-
-fn length_label(stamp: Stamp) -> Text {
-  verb = if stamp.ticks() == stamp.note.length.ticks { "Lasts" } else { "Has grown to" }
-  match Length.all.first_where(length => length.ticks == stamp.ticks()) {
-    some(:eighth) => "{verb} an eighth note"
-    some(length) => "{verb} a {length.label} note"
-    none => "{verb} {stamp.ticks()} sixteenths"
-  }
-}
-
-table place_label(place: Place) -> Str {
-  :downbeat => "On the downbeat"
-  :middle   => "On the bar's middle beat"
-  :beat     => "On a weak beat"
-  :offbeat  => "Off the beat"
-  :between  => "Between two eighths"
-}
-
-fn chord_label(stamp: Stamp) -> Text {
-  chord = stamp.chord else return "No chord to clash with"
-  if clashes(stamp) { "Outside the {chord.label()} chord" } else { "In the {chord.label()} chord" }
-}
-
-// Lists what the rise from `level` to `deeper` lifted, as in "2 neighbor notes and 1 appoggiatura".
-pub fn lifted_between(level: Level, deeper: Level) -> Text {
-  var counts = Map<Figure, Int>()
-  for at, stamp in level.stamps {
-    if not deeper.has(stamp.id) { counts.get_or_insert(figure_of(level, at), 0) += 1 }
-  }
-
-  var parts = counts.map((figure, count) => {
-    noun = figure.title.lower_ascii()
-    count.with_noun(noun, "{noun}s")
-  })
-
-  last = parts.pop() else return "nothing"
-  if parts.is_empty() { last } else { "{parts.join(", ")} and {last}" }
 }

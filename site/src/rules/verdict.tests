@@ -35,11 +35,6 @@ expect told(3, 5)[1] == "It floated off at level 3, and E4 has taken its place."
 expect told(1, 4)[1..] == ["It will float off at level 2.", "Is silent 1 = 1"]
 expect told(0, 7) == []
 
-test "a rise is summed up by the figures that it lifted" {
-  levels = soak(tune)
-  expect lifted_between(levels[0], levels[3]) == "1 passing note, 1 rest and 1 appoggiatura"
-}
-
 fn dry_story(text: Str, id: Int) -> Text? { verdict_on(soak(written(text)), 0, id)?.story }
 
 test "each figure's story names the notes that it serves" {
@@ -160,23 +155,6 @@ test "at every depth, every stamp is told when it leaves and what covers for it"
     }
   }
 }
-
-test "each line of the sum is labeled by what earned its points" {
-  levels = soak(written("4/4 C4:8. G4:16 C4:4 (F) A4:4. C4:8"))
-  sums = [0, 1, 2, 3, 4].map(id => {
-    reasons(levels[0], id).map(reason => "{reason.label} {reason.points}").join(", ")
-  })
-
-  expect sums == [
-    "Lasts a dotted eighth note 2, On the downbeat 5, No chord to clash with 8",
-    "Lasts a sixteenth note 1, Between two eighths 1, No chord to clash with 8",
-    "Lasts a quarter note 3, On a weak beat 3, No chord to clash with 8",
-    "Lasts a dotted quarter note 3, On the bar's middle beat 4, In the F chord 8",
-    "Lasts an eighth note 2, Off the beat 2, In the F chord 8, Ends the tune 4",
-  ]
-}
-
-expect reasons(soak(written("2/4 C4:4 r:16"))[1], 0)[0].label == "Has grown to 5 sixteenths"
 
 test "a pushed note is told how early it comes, and the bar, place and chord that it's judged by" {
   (text, lead, judged) = each(

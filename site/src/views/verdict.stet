@@ -1,5 +1,6 @@
 import icons { Icon }
-import ../rules/verdict { Verdict, lifted_between }
+import ../rules/rise { lifted_between }
+import ../rules/verdict { Verdict }
 import ../state/desk
 import ./phrases { MarkButton }
 
