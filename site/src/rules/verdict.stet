@@ -2,12 +2,12 @@
 import ../music/rhythm { Bars }
 import ./backbone { head_of }
 import ./figure { Figure, figure_of, served_by }
-import ./grip { grip_of, main_note_of }
+import ./grip { grip_of }
 import ./level { Level, Stamp }
 import ./loosening { waits_for_passing_note }
-import ./passing { is_passing }
 import ./reasons { Reason, place_label, reasons }
 import ./soak { skeleton_depth }
+import ./story { story }
 
 pub data Verdict {
   // The level that the story and the points describe.
@@ -93,97 +93,6 @@ fn timing(bars: Bars, written: Stamp) -> Text? {
   }
 
   "It comes {lead} early, so it's judged as if it began in {bar}, {place}, {harmony}."
-}
-
-fn story(level: Level, at: Size) -> Text {
-  require at < level.stamps.size
-  claim if figure_of(level, at) is :outsider | :chord_note | :lesser {
-    result.ends_with(advantage_over(level, at))
-  }
-
-  // Whatever its figure, a note that gives way to a cadence note is told so.
-  claim if figure_of(level, at) is not (:rest | :passing) and yields_to_cadence(level, at) {
-    result.ends_with(advantage_over(level, at))
-  }
-
-  told = figure_story(level, at)
-  if figure_of(level, at) is :rest | :passing | :outsider | :chord_note | :lesser { return told }
-  if not yields_to_cadence(level, at) { return told }
-  main = level.stamps[main_note_of(level, at)]
-  "{told} The main note here is {main.name()}, which {advantage_over(level, at)}"
-}
-
-// Whether a cadence note is preferred to this one, whichever of them is the firmer.
-fn yields_to_cadence(level: Level, at: Size) -> Bool {
-  require at < level.stamps.size
-
-  stamp = level.stamps[at]
-  if stamp.note.is_glued or stamp.note.is_loosened or stamp.is_cadence_note() { return false }
-  level.stamps[main_note_of(level, at)].is_cadence_note()
-}
-
-fn figure_story(level: Level, at: Size) -> Text {
-  require at < level.stamps.size
-  claim if figure_of(level, at) is :outsider | :chord_note | :lesser {
-    result.ends_with(advantage_over(level, at))
-  }
-
-  stamp = level.stamps[at]
-  served = served_by(level, at).map(other => level.stamps[other].name())
-  chord = "the {stamp.chord?.label() else ""} chord"
-  cadence = stamp.role?.cadence()?.in_prose else "no cadence"
-  match figure_of(level, at) {
-    :rest => "It's only a breath, so it has hardly any grip."
-    :passing if stamp.note.is_loosened =>
-      "You loosened it, and it merely fills in the steps from {served[0]} to {served[1]}."
-    :passing => "It merely fills in the steps from {served[0]} to {served[1]}."
-    :loosened => "You loosened it, so it has no grip."
-    :neighbor => "It steps away from {served[0]} and comes straight back."
-    :suspension => "It hangs on from the chord before, and then gives way to {served[0]}."
-    :anticipation => "It sounds the coming {served[0]} early, while {chord} is still playing."
-    :appoggiatura => "It leans against {chord} on an accent, and then settles on {served[0]}."
-    :incomplete_neighbor => "It slips into {served[0]} from a step outside {chord}."
-    :escape => "It steps out of {chord} from {served[0]}, and doesn't step back in."
-    :outsider => "It isn't part of {chord}, and {served[0]} {advantage_over(level, at)}"
-    :repeat => "It only says {served[0]} again."
-    :chord_note => "It belongs to {chord}, but {served[0]} {advantage_over(level, at)}"
-    :lesser => "It gives way to {served[0]}, which {advantage_over(level, at)}"
-    :main if stamp.note.is_glued => "You chose it to stand for this part of the tune."
-    :main => "Nothing else in its bar and chord is stuck more firmly."
-    :approach => "It approaches its phrase's closing note, in {cadence}."
-    :closing => "It closes its phrase, with {cadence}."
-  }
-}
-
-// Ends a sentence that says why the region's main note was preferred to this one.
-fn advantage_over(level: Level, at: Size) -> Text {
-  require at < level.stamps.size
-  proved require level.stamps[at].note.pitch is not none and main_note_of(level, at) != at
-  proved require not level.stamps[at].note.is_loosened and not is_passing(level, at)
-
-  spec winner = main_note_of(level, at)
-  claim match result {
-    "holds on more firmly here." => grip_of(level, winner) > grip_of(level, at)
-    "holds on just as firmly and comes first." =>
-      grip_of(level, winner) == grip_of(level, at) and winner < at
-    "has your glue." => level.stamps[winner].note.is_glued and not level.stamps[at].note.is_glued
-    "belongs to the cadence." => level.stamps[winner].role?.cadence() is not none
-    "closes the phrase." => level.stamps[winner].is_closing()
-    else => false
-  }
-
-  claim (result is "belongs to the cadence." | "closes the phrase.") == yields_to_cadence(level, at)
-
-  main = main_note_of(level, at)
-  if yields_to_cadence(level, at) {
-    has_cadence = level.stamps[main].role?.cadence() is not none
-    return if has_cadence { "belongs to the cadence." } else { "closes the phrase." }
-  }
-
-  if grip_of(level, main) > grip_of(level, at) { return "holds on more firmly here." }
-  if level.stamps[main].note.is_glued != level.stamps[at].note.is_glued { return "has your glue." }
-
-  "holds on just as firmly and comes first."
 }
 
 fn fate(levels: [Level], depth: Int, last_stuck: Size, written: Stamp) -> Text {
