@@ -1,10 +1,9 @@
 // Puts the judgment of one stamp into words.
 import ../music/rhythm { Bars }
-import ./backbone { head_of }
+import ./fate { Cause, Fate, Hold, fate_of }
 import ./figure { Figure, figure_of, served_by }
 import ./grip { grip_of }
 import ./level { Level, Stamp }
-import ./loosening { waits_for_passing_note }
 import ./reasons { Reason, place_label, reasons }
 import ./soak { skeleton_depth }
 import ./story { story }
@@ -66,7 +65,7 @@ pub fn verdict_on(levels: [Level], depth: Int, id: Int) -> Verdict? {
     timing: timing(level.bars, written),
     served: served_by(level, at).map(other => level.stamps[other].id),
     story: story(level, at),
-    fate: fate(levels, depth, last_stuck, written),
+    fate: fate_in_words(fate_of(levels, depth, last_stuck, written), levels),
     reasons: reasons(level, at),
     grip: grip_of(level, at),
   }
@@ -95,65 +94,42 @@ fn timing(bars: Bars, written: Stamp) -> Text? {
   "It comes {lead} early, so it's judged as if it began in {bar}, {place}, {harmony}."
 }
 
-fn fate(levels: [Level], depth: Int, last_stuck: Size, written: Stamp) -> Text {
-  proved require 0 <= depth < levels.size and 0 <= written.judged_start() < levels[depth].ticks
-  proved require last_stuck < levels.size
+fn fate_in_words(fate: Fate, levels: [Level]) -> Text {
+  match fate {
+    :stays(hold) => hold_in_words(hold)
+    :leaves(depth, cause, cover) => {
+      rise = if depth > skeleton_depth(levels) { "at the backbone" } else { "at level {depth}" }
+      leaving = match cover {
+        some(stamp) => "It floated off {rise}, and {stamp.name()} has taken its place."
+        none => "It will float off {rise}."
+      }
 
-  if written.note.is_glued {
-    return "Your glue holds it down, however deep the water gets."
-  }
-
-  if written.is_cadence_note() {
-    lead = if written.note.is_loosened { "You loosened it, but it's" } else { "It's" }
-    return "{lead} a cadence note, so it stays, however deep the water gets."
-  }
-
-  if levels[last_stuck].is_backbone {
-    return "It stays in the backbone as its phrase's head, the firmest of the phrase's skeleton notes that aren't cadence notes."
-  }
-
-  if last_stuck == levels.size - 1 {
-    if written.note.is_loosened {
-      return "It stays in the skeleton, since the tune needs an opening."
+      if cause_in_words(cause, levels[0].bars) is some(why) { "{leaving} {why}" } else { leaving }
     }
-
-    return "It's part of the skeleton."
   }
-
-  (rise, cause) = if levels[last_stuck + 1].is_backbone {
-    ("at the backbone", " {why_not_in_backbone(levels[last_stuck], written)}")
-  } else {
-    ("at level {last_stuck + 1}", why_no_sooner(levels[..last_stuck], written))
-  }
-
-  if depth <= last_stuck { return "It will float off {rise}.{cause}" }
-  cover = levels[depth].stamp_at(written.judged_start()) else panic("a level has no gaps")
-  "It floated off {rise}, and {cover.name()} has taken its place.{cause}"
 }
 
-// Explains why a loosened note outlasted the rises from the `earlier` levels.
-fn why_no_sooner(earlier: [Level], written: Stamp) -> Text {
-  has_waited = written.note.is_loosened and earlier.any(level => {
-    level.position_of(written.id) is some(at) and waits_for_passing_note(level, at)
-  })
-
-  if not has_waited { return "" }
-  " It's held until then because a passing note always leaves before the two notes it connects."
+table hold_in_words(hold: Hold) -> Str {
+  :glue                    => "Your glue holds it down, however deep the water gets."
+  :cadence                 => "It's a cadence note, so it stays, however deep the water gets."
+  :cadence_though_loosened => "You loosened it, but it's a cadence note, so it stays, however deep the water gets."
+  :head                    => "It stays in the backbone as its phrase's head, the firmest of the phrase's skeleton notes that aren't cadence notes."
+  :opening                 => "It stays in the skeleton, since the tune needs an opening."
+  :skeleton                => "It's part of the skeleton."
 }
 
-fn why_not_in_backbone(skeleton: Level, written: Stamp) -> Text {
-  if written.note.is_loosened {
-    return "It's part of the skeleton, since the tune needs an opening, but a loosened note is never its phrase's head."
+// It's none if the story has already said it all.
+fn cause_in_words(cause: Cause, bars: Bars) -> Text? {
+  match cause {
+    :loosest => none
+    :waited =>
+      "It's held until then because a passing note always leaves before the two notes it connects."
+    :loosened_opening => "It's part of the skeleton, since the tune needs an opening, but a loosened note is never its phrase's head."
+    :rest => "It's part of the skeleton, but only glue keeps a rest any longer."
+    :lost_to(head, is_tie) => {
+      rival = "{head.name()} in {whereabouts(bars, head)}"
+      edge = if is_tie { "is just as firm and comes first" } else { "is firmer" }
+      "It's part of the skeleton, but it's neither a cadence note nor its phrase's head, since {rival} {edge}."
+    }
   }
-
-  if written.note.pitch is not none
-      and head_of(skeleton, written.phrase) is some(head)
-      and skeleton.position_of(written.id) is some(at) {
-    rival = "{skeleton.stamps[head].name()} in {whereabouts(skeleton.bars, skeleton.stamps[head])}"
-    is_tie = grip_of(skeleton, head) == grip_of(skeleton, at)
-    edge = if is_tie { "is just as firm and comes first" } else { "is firmer" }
-    return "It's part of the skeleton, but it's neither a cadence note nor its phrase's head, since {rival} {edge}."
-  }
-
-  "It's part of the skeleton, but only glue keeps a rest any longer."
 }
