@@ -133,6 +133,14 @@ pub fn Level.dry(tune: Tune) -> Level {
     }
   })
 
+  prove every j, later in stamps {
+    every i in 0..j { stamps[i].region <= later.region }
+  } by {
+    regions_are_in_order(tune, stamps[i].judged_start(), later.judged_start())
+  }
+
+  prove stamps.find_last_where(stamp => stamp.note.pitch is not none) == tune.last_note()
+
   Level { stamps, ticks: tune.ticks(), bars: tune.bars, key: tune.key }
 }
 

@@ -7,7 +7,7 @@ pub type Push = Int where 0 <= it <= 2
 
 // The push of the note that has this id, and is written at `start`.
 pub fn push_of(tune: Tune, id: Size, start: Int) -> Push {
-  require id < tune.notes.size
+  proved require id < tune.notes.size and start + tune.notes[id].length.ticks <= Int.max_value()
 
   spec end = start + tune.notes[id].length.ticks
   claim start + result < end and (result == 0 or (id > 0 and tune.is_cut_at(start + result)))
