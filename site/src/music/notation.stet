@@ -10,7 +10,7 @@ import ./chord { Chord, Quality }
 import ./pitch { Accidental, Letter, Name, Octave, Pitch }
 import ./rhythm { Length, Meter }
 import ./scale { Key, Mode }
-import ./tune { Note, Tempo, Tune, max_notes }
+import ./tune { Note, Tempo, Tune, can_be_note, max_notes }
 
 pub fn write(tune: Tune) -> Text {
   var text = "{tune.bars.meter.label} tempo={tune.tempo}", start = 0
@@ -72,23 +72,23 @@ pub fn parse(text: Str) -> Tune? {
 }
 
 fn parse_note(word: Str) -> Note? {
-  unmarked = word.strip_suffix(";") else return parse_unmarked_note(word)
-  note = try parse_unmarked_note(unmarked)
-  if note.pitch is none { none } else { Note { ..note, is_marked: true } }
+  (unmarked, is_marked) = without_sign(word, ";")
+  (unloosened, is_loosened) = without_sign(unmarked, "?")
+  (bare, is_glued) = without_sign(unloosened, "!")
+  (sound, some(code)) = bare.cut(':') else return none
+  pitch = if sound == "r" { none } else { some(try parse_pitch(sound)) }
+  if not can_be_note(pitch, is_glued, is_loosened, is_marked) { return none }
+  Note { pitch, length: try parse_length(code), is_glued, is_loosened, is_marked }
 }
 
-fn parse_unmarked_note(word: Str) -> Note? {
-  pressed = word.strip_suffix("?") else return parse_pressed_note(word)
-  note = try parse_pressed_note(pressed)
-  if note.pitch is none or note.is_glued { none } else { Note { ..note, is_loosened: true } }
+// Takes `sign` off the end of a word, and says whether it was there.
+fn without_sign(word: Str, sign: Str) -> (Str, Bool) {
+  if word.strip_suffix(sign) is some(rest) { (rest, true) } else { (word, false) }
 }
 
-fn parse_pressed_note(word: Str) -> Note? {
-  (sound, some(code)) = (word.strip_suffix("!") else word).cut(':') else return none
-  rest = Note { pitch: none, length: try parse_length(code), is_glued: word.ends_with("!") }
-  if sound == "r" { return rest }
+fn parse_pitch(sound: Str) -> Pitch? {
   (name, octave) = try parse_name(sound)
-  Note { ..rest, pitch: Pitch { name, octave: try Octave.of(try octave.to_int()) } }
+  Pitch { name, octave: try Octave.of(try octave.to_int()) }
 }
 
 fn parse_chord(symbol: Str) -> Chord? {

@@ -13,7 +13,12 @@ pub data Note {
   is_glued: Bool = false,
   is_loosened: Bool = false,
   is_marked: Bool = false,
-} where (pitch is not none or not (is_marked or is_loosened)) and not (is_glued and is_loosened)
+} where can_be_note(pitch, is_glued, is_loosened, is_marked)
+
+// A rest can't be loosened or marked, and nothing is both glued and loosened.
+pub fn can_be_note(pitch: Pitch?, is_glued: Bool, is_loosened: Bool, is_marked: Bool) -> Bool {
+  (pitch is not none or not (is_marked or is_loosened)) and not (is_glued and is_loosened)
+}
 
 // Where no chord has been entered, there's nothing to clash with.
 pub fn Note.clashes_with(self, chord: Chord?) -> Bool {
