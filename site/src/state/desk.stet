@@ -9,6 +9,7 @@ import ../rules/harmony { without_washed_chords }
 import ../rules/soak { skeleton_depth, soak }
 import ../rules/verdict { verdict_on }
 import ./drawer
+import ./page_scroll
 
 // An era ends with each step that brings its own tempo, as a link or Restore does.
 pub data Version { tune: Tune, era: Int }
@@ -122,6 +123,7 @@ fn annotate(id: Size, note: Note) {
 pub fn set_writing(is_on: Bool) {
   @is_writing = is_on
   drain()
+  if is_on { page_scroll.go_to_top() }
 }
 
 // Replaces the tune, as one step that can be undone.

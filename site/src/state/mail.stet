@@ -49,9 +49,6 @@ pub fn accept(tune: Tune) {
   desk.rewrite(tune)
   desk.set_writing(tune.notes.is_empty())
   drawer.remember_link(tune)
-
-  // Dropping the link holds the page where it is, which may be far below the editor.
-  if desk.is_writing { window.scroll_to(0.0, 0.0) }
   drop_link()
 }
 

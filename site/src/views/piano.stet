@@ -1,5 +1,4 @@
 import ../music/pitch { Pitch, twelve_names }
-import ../state/desk
 import ../state/pen
 
 // On a narrow screen, this many pixels are scrolled past to begin at middle C.
@@ -9,17 +8,6 @@ pub view Piano() {
   task show_middle_c {
     await next_draw()
     Window.scroll("piano", lowest_octave_width, 0)
-  }
-
-  // Taking the focus can scroll the keys to the middle of the screen, and the envelope off it. So
-  // this goes back to the top, and then down only as far as the keys need.
-  task show_with_envelope {
-    restart on desk.choice
-
-    // After a link, the router puts the page back where it was, so this waits for that too.
-    _ = await Window.next_frame()
-    Window.scroll("html", 0, 0)
-    Window.scroll_into_view("piano")
   }
 
   // It takes the focus so that typed letters add notes, and don't pick another envelope.
