@@ -161,3 +161,19 @@ test "at any width, the playhead is in the basin whenever the envelope follows i
     expect is_in_basin(tab, css(".playhead"))
   }
 }
+
+test "scrolling by hand holds until the next page, and another envelope turns back to the playhead" {
+  tab = open_tab("/")
+  tab.resize(360, 740)
+  tab.type("Tempo", "40")
+  tab.click("Play")
+  wait(500ms)
+  tab.scroll_by(css("#scroller"), 3000.0, 0.0)
+  wait(1s)
+  expect not is_in_basin(tab, css(".playhead"))
+  wait(5s)
+  expect tab.count(css(".playhead")) == 1 and is_in_basin(tab, css(".playhead"))
+  tab.type("Envelope", "Ode to Joy")
+  wait(200ms)
+  expect tab.count(css(".playhead")) == 1 and is_in_basin(tab, css(".playhead"))
+}

@@ -4,10 +4,10 @@
   position: relative;
   top: var(--envelope-top);
   flex: 1;
-  min-width: calc(var(--lane-width) + 60px);
+  min-width: calc(var(--lane-width) + 2 * (var(--envelope-border) + var(--envelope-padding)));
   height: var(--envelope-height);
-  padding: 0 22px;
-  border: 8px solid transparent;
+  padding: 0 var(--envelope-padding);
+  border: var(--envelope-border) solid transparent;
   border-radius: 4px;
   background:
     linear-gradient(170deg, #f9efd6, #f0e1bd) padding-box,
@@ -59,9 +59,9 @@
 .next-stamp {
   position: absolute;
   top: calc(18px + var(--pitch-room) / 2);
-  width: 40px;
+  width: var(--plus-width);
   height: var(--stamp-height);
-  margin-left: 4px;
+  margin-left: var(--plus-gap);
   border: 2px dashed;
   color: #76603a;
   font-size: 1.3rem;

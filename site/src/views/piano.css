@@ -10,7 +10,7 @@
 
 button {
   display: grid;
-  flex: 1 0 38px;
+  flex: 1 0 var(--key-width);
   place-content: end center;
   height: 116px;
   min-width: 0;

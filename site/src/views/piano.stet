@@ -1,17 +1,26 @@
 import ../music/pitch { Pitch, twelve_names }
 import ../state/pen
 
-// On a narrow screen, this many pixels are scrolled past to begin at middle C.
-const lowest_octave_width = 7 * 38
+// In pixels. It's the least that a white key gets, and piano.css has it from here.
+const key_width = 38
 
 pub view Piano() {
+  // On a narrow screen, this scrolls past the seven white keys of the lowest octave.
   task show_middle_c {
     await next_draw()
-    Window.scroll("piano", lowest_octave_width, 0)
+    Window.scroll("piano", 7 * key_width, 0)
   }
 
   // It takes the focus so that typed letters add notes, and don't pick another envelope.
-  <div tabindex="-1" autofocus id="piano" class="piano" role="group" aria-label="Keyboard">
+  <div
+    tabindex="-1"
+    autofocus
+    id="piano"
+    class="piano"
+    role="group"
+    aria-label="Keyboard"
+    style.--key-width="{key_width}px"
+  >
     for octave in 3..=6 {
       for name in twelve_names(pen.spelling) key name.semitone() {
         pitch = Pitch { name, octave }

@@ -2,7 +2,7 @@
   position: absolute;
   inset: 0;
   display: flex;
-  padding: 0 22px;
+  padding: 0 var(--envelope-margin);
   overflow: auto hidden;
   scrollbar-color: #fff9 transparent;
 }
