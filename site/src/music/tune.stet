@@ -39,6 +39,43 @@ pub data Tune {
 
 pub fn Tune.ticks(self) -> Int { @notes.sum(note => note.length.ticks) }
 
+// The ticks that a note is written over. Its id is its position in the tune.
+pub data Span { id: Size, start: Int, end: Int }
+
+pub fn Tune.spans(self) -> List<Span> {
+  claim result.size == @notes.size and run_to(result, @ticks())
+  claim every id, span in result {
+    span.id == id and span.end == span.start + @notes[id].length.ticks
+  }
+
+  claim never panics
+
+  var spans = List<Span>(), start = 0
+  for id, note in @notes {
+    invariant spans.size == id and run_to(spans, start)
+    invariant start == @notes[..id].sum(it => it.length.ticks) and start <= 16 * id
+    invariant every seen, span in spans {
+      span.id == seen and span.end == span.start + @notes[seen].length.ticks
+    }
+
+    end = start + note.length.ticks
+    spans.push(Span { id, start, end })
+    start = end
+  }
+
+  spans
+}
+
+// Whether they run from 0 to `ticks`, each beginning where the one before it ends.
+spec fn run_to(spans: [Span], ticks: Int) -> Bool {
+  (spans.last()?.end else 0) == ticks and every j, later in spans {
+    later.start == (if j == 0 { 0 } else { spans[j - 1].end })
+      and 0 <= later.start
+      and later.end <= ticks
+      and every i in 0..j { spans[i].end <= later.start }
+  }
+}
+
 // The position of the last note that's heard.
 pub fn Tune.last_note(self) -> Size? { @notes.find_last_where(note => note.pitch is not none) }
 

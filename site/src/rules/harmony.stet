@@ -1,6 +1,5 @@
-import ../music/tune { Tune }
+import ../music/tune { Span, Tune }
 import ./level { Level }
-import ./placement { Placement, placements_in }
 
 // A chord washes out once every note that was written over it has left. The chord before it then
 // holds on, along with the note that has covered the gap.
@@ -10,7 +9,7 @@ pub fn without_washed_chords(tune: Tune, level: Level) -> Tune {
   claim every start, chord in result.chords { tune.chords.get(start) == chord }
 
   // A note that's still stuck keeps every chord that it was written over, for as long as it lasted.
-  spec written = placements_in(tune)
+  spec written = tune.spans()
   claim every note in written {
     every tick in note.start..note.end {
       if level.has(note.id) { result.chord_at(tick) == tune.chord_at(tick) }
@@ -23,16 +22,16 @@ pub fn without_washed_chords(tune: Tune, level: Level) -> Tune {
       == any note in written { level.has(note.id) and sounds_over(tune, note, start) }
   }
 
-  stuck = placements_in(tune).filter(note => level.has(note.id))
+  stuck = tune.spans().filter(note => level.has(note.id))
 
   // Each of these runs from the start of a note's first chord to the end of that note.
-  spans = stuck.map(note => (tune.latest_change(note.start) else note.start, note.end))
+  reaches = stuck.map(note => (tune.latest_change(note.start) else note.start, note.end))
   var washed = tune
-  washed.chords.retain((start, _) => spans.any(((from, to)) => from <= start < to))
+  washed.chords.retain((start, _) => reaches.any(((from, to)) => from <= start < to))
   washed
 }
 
 // Whether any part of this note lies over the chord that begins at `start`.
-spec fn sounds_over(tune: Tune, note: Placement, start: Int) -> Bool {
+spec fn sounds_over(tune: Tune, note: Span, start: Int) -> Bool {
   tune.latest_change(note.start) == start or note.start < start < note.end
 }

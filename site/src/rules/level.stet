@@ -112,6 +112,7 @@ pub fn Level.dry(tune: Tune) -> Level {
 
   claim every at, stamp in result.stamps { stamp.dry_points == strength_of(result, at).total() }
   claim every at, stamp in result.stamps { suits(stamp.role, tune, at, stamp.note, stamp.chord) }
+  claim never panics
 
   placements = placements_in(tune)
   roles = roles_in(tune, placements)

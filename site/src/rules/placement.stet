@@ -1,13 +1,12 @@
 // Where each note lies in the written tune, and what it's judged by there. Cadences are found from
 // this, and the dry level is made from both.
 import ../music/chord { Chord }
-import ../music/tune { Note, Tune }
+import ../music/tune { Note, Span, Tune }
 import ./pushing { Push, is_pushed_to, push_of }
 import ./strength { Strength }
 
 // The fields after `push` describe the point where the note is judged to begin.
 pub data Placement {
-  id: Size,
   note: Note,
   start: Int,
   end: Int,
@@ -20,22 +19,14 @@ pub data Placement {
 }
 
 pub fn placements_in(tune: Tune) -> List<Placement> {
-  claim result.size == tune.notes.size
-  claim every id, placement in result { is_placed(tune, id, placement) }
-  claim run_to(result, tune.ticks())
-  claim never panics
-
-  var placements = List<Placement>(), start = 0
-  for id, note in tune.notes {
-    invariant placements.size == id and run_to(placements, start)
-    invariant start == tune.notes[..id].sum(it => it.length.ticks) and start <= 16 * id
-    invariant every seen, earlier in placements { is_placed(tune, seen, earlier) }
-
-    placements.push(place(tune, id, start))
-    start += note.length.ticks
+  spec written = tune.spans()
+  claim result.size == written.size
+  claim every id, placement in result {
+    placement.start == written[id].start and is_placed(tune, id, placement)
   }
 
-  placements
+  (spans, last) = (tune.spans(), tune.last_note())
+  List.filled_by(spans.size, id => place(tune, spans[id], last == id))
 }
 
 // Whether this is the note with that id, and all that it's judged by follows from its start.
@@ -44,8 +35,7 @@ spec fn is_placed(tune: Tune, id: Size, placement: Placement) -> Bool {
   judged = start + push
   place = tune.bars.place_at(judged)
   strength = Strength(note.length.ticks, place, note.clashes_with(chord), tune.last_note() == id)
-  placement.id == id
-    and note == tune.notes[id]
+  note == tune.notes[id]
     and end == start + note.length.ticks
     and judged < end
     and (push == 0 or (id > 0 and placement.region == judged))
@@ -56,39 +46,17 @@ spec fn is_placed(tune: Tune, id: Size, placement: Placement) -> Bool {
     and placement.points == strength.total()
 }
 
-// Whether they run from 0 to `ticks`, each beginning where the one before it ends.
-spec fn run_to(placements: [Placement], ticks: Int) -> Bool {
-  (placements.last()?.end else 0) == ticks and every j, later in placements {
-    later.start == (if j == 0 { 0 } else { placements[j - 1].end })
-      and 0 <= later.start
-      and later.end <= ticks
-      and every i in 0..j { placements[i].end <= later.start }
-  }
-}
+fn place(tune: Tune, span: Span, is_last: Bool) -> Placement {
+  proved require span.id < tune.notes.size and is_last == (tune.last_note() == span.id)
+  proved require 0 <= span.start and span.end == span.start + tune.notes[span.id].length.ticks
+  claim result.start == span.start and is_placed(tune, span.id, result)
 
-fn place(tune: Tune, id: Size, start: Int) -> Placement {
-  proved require id < tune.notes.size
-    and 0 <= start <= Int.max_value() - tune.notes[id].length.ticks
-  claim result.start == start and is_placed(tune, id, result)
-
-  note = tune.notes[id]
-  push = push_of(tune, id, start)
+  Span { id, start, end } = span
+  (note, push) = (tune.notes[id], push_of(tune, id, start))
   judged = start + push
+  (bar, region) = (tune.bars.number_at(judged), tune.region_at(judged))
   chord_start = tune.latest_change(judged)
   chord = if chord_start is some(tick) { tune.chords.get(tick) } else { none }
-  ticks = note.length.ticks
-  strength =
-    Strength(ticks, tune.bars.place_at(judged), note.clashes_with(chord), tune.last_note() == id)
-  Placement {
-    id,
-    note,
-    start,
-    end: start + ticks,
-    push,
-    bar: tune.bars.number_at(judged),
-    region: tune.region_at(judged),
-    chord,
-    chord_start,
-    points: strength.total(),
-  }
+  strength = Strength(end - start, tune.bars.place_at(judged), note.clashes_with(chord), is_last)
+  Placement { note, start, end, push, bar, region, chord, chord_start, points: strength.total() }
 }
