@@ -36,6 +36,16 @@ pub spec fn is_backbone_of(backbone: Level, skeleton: Level) -> Bool {
     and every at, stamp in skeleton.stamps { backbone.has(stamp.id) == belongs(skeleton, at) }
 }
 
+// Glue, a cadence and being the head each rule out counting as loosened.
+pub proof fn nothing_loosened_belongs(backbone: Level, skeleton: Level) {
+  require is_backbone_of(backbone, skeleton)
+  claim every stamp in backbone.stamps { not stamp.counts_as_loosened() }
+
+  prove every at, stamp in skeleton.stamps {
+    if belongs(skeleton, at) { not stamp.counts_as_loosened() }
+  }
+}
+
 spec fn belongs(skeleton: Level, at: Size) -> Bool {
   stamp = skeleton.stamps[at]
   stamp.note.is_glued or stamp.role is not none or is_head(skeleton, at)

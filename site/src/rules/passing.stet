@@ -42,10 +42,24 @@ fn has_company(level: Level, at: Size) -> Bool {
 pub fn connected_by(level: Level, at: Size) -> (Size, Size) {
   require is_passing(level, at)
   claim connects(level, result.0, at, result.1)
+  claim terminates
+  claim never panics
 
   var from: Size = at - 1, to: Size = at + 1
-  while is_passing(level, from) { from -= 1 }
-  while is_passing(level, to) { to += 1 }
+  while is_passing(level, from) {
+    invariant from < at
+    decreases from
+
+    from -= 1
+  }
+
+  while is_passing(level, to) {
+    invariant at < to < level.stamps.size
+    decreases level.stamps.size - to
+
+    to += 1
+  }
+
   (from, to)
 }
 

@@ -1,6 +1,6 @@
 // Soaks a tune as far as it goes. The rules that the page promises are claimed here.
 import ../music/tune { Tune }
-import ./backbone { backbone_of, has_backbone, is_backbone_of }
+import ./backbone { backbone_of, has_backbone, is_backbone_of, nothing_loosened_belongs }
 import ./grip { can_lift, grip_of, is_anchored, is_main, loosest_grip, main_note_of }
 import ./level { Level, fills, is_subset, no_note_overreaches, shares_out_gaps }
 import ./loosening { is_connected, is_opening, opening_of }
@@ -40,6 +40,7 @@ pub fn soak(tune: Tune) -> List<Level> {
   var levels = soak_to_skeleton(tune)
   if backbone_of(levels[levels.size - 1]) is some(backbone) {
     proof cadence_notes_go_on(backbone, levels[levels.size - 1], levels[0])
+    proof nothing_loosened_belongs(backbone, levels[levels.size - 1])
     levels.push(backbone)
   }
 
