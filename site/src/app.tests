@@ -1,4 +1,6 @@
 import test_tabs { css, open_tab }
+import ./helpers { SilentSpeaker, click_each, degree_row, stuck }
+import ./sound/speaker { Speaker }
 
 with test_tabs
 
@@ -55,4 +57,24 @@ test "a stamp that covers a gap is drawn over it, and the one that left keeps it
   styles = ["Stamp 16, F4", "Stamp 15, G4, floating"].map(it => tab.attribute(it, "style") else "")
   expect styles[0].contains("left: 50%; width: 6.25%;")
   expect styles[1].contains("left: 50%; width: 3.125%;")
+}
+
+test "the example in README.md runs as shown" with Speaker = SilentSpeaker {} {
+  tab = open_tab("/#4/4_key=C_(C)_E4:4_F4:4_G4:2_(F)_A4:1_(G7)_G4:2_D4:2_(C)_C4:1_end")
+  expect stuck(tab) == "E1 F1 G2 A4 G2 D2 C4"
+  click_each(tab, ["Play", "Raise the water", "Stamp 2, F4, floating"])
+  expect tab.texts(css("#verdict h2, #verdict p")) == [
+    "Passing note F4 in bar 1",
+    "It merely fills in the steps from E4 to G4. It floated off at level 1, and E4 has taken its place.",
+  ]
+  expect stuck(tab) == "E2 G2 A4 G2 D2 C4"
+  click_each(tab, ["Raise the water", "Raise the water"])
+  expect tab.texts(css(".gauge p > *")) == ["Skeleton", "4 of 7 stuck"]
+  expect stuck(tab) == "E4 A4 D4 C4"
+  tab.click("Raise the water")
+  expect tab.texts(css(".gauge p > *")) == ["Backbone", "3 of 7 stuck"]
+  expect stuck(tab) == "E8 D4 C4" and tab.texts(css(".washed b")) == ["F"]
+  expect degree_row(tab) == "The backbone in C major: 3 2 1"
+  click_each(tab, ["Stamp 4, A4, floating", "Glue it down"])
+  expect stuck(tab) == "E4 A4 D4 C4" and tab.is_visible("Stamp 4, A4, glued")
 }
