@@ -24,8 +24,8 @@ pub fn Chord.intervals(self) -> List<Int> {
   intervals
 }
 
-// This goes by sound, so a chord that has G♯ has A♭ too. It builds no list of intervals, since
-// proofs about passing notes need to see that it always returns.
+// This goes by sound, so a chord that has G♯ has A♭ too. It's asked whenever a note is judged,
+// so it builds no list of intervals.
 pub fn Chord.has(self, pitch: Pitch) -> Bool {
   above = (pitch.name.semitone() - @root.semitone()).floor_mod(12)
   above == 0 or above == @quality.third or above == @quality.fifth or @quality.seventh == above

@@ -54,9 +54,6 @@ pub fn Tune.spans(self) -> List<Span> {
   for id, note in @notes {
     invariant spans.size == id and run_to(spans, start)
     invariant start == @notes[..id].sum(it => it.length.ticks) and start <= 16 * id
-    invariant every seen, span in spans {
-      span.id == seen and span.end == span.start + @notes[seen].length.ticks
-    }
 
     end = start + note.length.ticks
     spans.push(Span { id, start, end })

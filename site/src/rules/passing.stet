@@ -45,8 +45,10 @@ pub fn connected_by(level: Level, at: Size) -> (Size, Size) {
   claim terminates
   claim never panics
 
+  // Other claims need this to return, and `stet prove --fresh` can't see that without these steps.
   var from: Size = at - 1, to: Size = at + 1
   while is_passing(level, from) {
+    // This ends, since the first note never passes.
     invariant from < at
     decreases from
 
@@ -54,6 +56,7 @@ pub fn connected_by(level: Level, at: Size) -> (Size, Size) {
   }
 
   while is_passing(level, to) {
+    // Nor does the last.
     invariant at < to < level.stamps.size
     decreases level.stamps.size - to
 
