@@ -106,7 +106,9 @@ fn is_dominant(key: Key, chord: Chord) -> Bool {
 // The best of the notes that are judged by the harmony that lasts `from` one tick `to` another, and
 // fit it.
 fn approach_to(key: Key, before: [Placement], closing: Placement, from: Int, to: Int) -> Size? {
-  claim if result is some(at) { at < before.size and fits_its_chord(before[at]) }
+  claim if result is some(at) {
+    at < before.size and from <= before[at].region < to and fits_its_chord(before[at])
+  }
 
   var best: Size? = none
   for at, rival in before {
